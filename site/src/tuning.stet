@@ -1,0 +1,48 @@
+// The four singers, and how far each one is from his true pitch.
+//
+// Every pitch in the game is a whole number of tuning steps. A step is a quarter of a hertz and a
+// breath lasts four seconds, so two pitches that are n steps apart throb n times in a breath.
+
+pub const breath_seconds = 4
+pub const max_error = 5
+
+pub table Singer | label: Str {
+  bass           | "Bass"
+  baritone       | "Baritone"
+  lead           | "Lead"
+  tenor          | "Tenor"
+}
+
+// A negative number is flat, and a positive one is sharp.
+pub type Steps = Int where -max_error <= it <= max_error
+
+// A number of steps for each singer, which may be their errors or their corrections.
+pub data Tuning { bass: Steps = 0, baritone: Steps = 0, lead: Steps = 0, tenor: Steps = 0 }
+
+pub fn Tuning.steps(self, singer: Singer) -> Steps {
+  match singer {
+    :bass => @bass
+    :baritone => @baritone
+    :lead => @lead
+    :tenor => @tenor
+  }
+}
+
+pub fn Tuning.set(edit self, singer: Singer, steps: Steps) {
+  claim @steps(singer) == steps
+  claim every other: Singer { other == singer or @steps(other) == (old self).steps(other) }
+
+  match singer {
+    :bass => @bass = steps
+    :baritone => @baritone = steps
+    :lead => @lead = steps
+    :tenor => @tenor = steps
+  }
+}
+
+pub fn Tuning.off_count(self) -> Int { Singer.all.count(singer => @steps(singer) != 0) }
+
+pub fn hertz(pitch: Int) -> F64 { F64(pitch) / F64(breath_seconds) }
+
+expect hertz(1760) == 440.0
+expect Tuning { bass: -2, tenor: 5 }.off_count() == 2
