@@ -1,0 +1,55 @@
+// What a perfect listener could work out from the breaths so far. Nothing here is told the
+// singers' real errors, so the page's help can't give away more than the pulses have.
+import ./pulses { Pipe, bends, reading }
+import ./shows { Show }
+import ./tuning { Singer, Steps, Tuning, max_error }
+
+// One breath, and the pulses that it made.
+pub data Clue { pipe: Pipe, counts: List<Int> }
+
+pub fn fits(show: Show, errors: Tuning, clues: [Clue]) -> Bool {
+  errors.off_count() == show.off_count
+    and clues.all(clue => reading(show, errors, clue.pipe) == clue.counts)
+}
+
+// Every way that the quartet could be off, given these clues.
+pub fn possibilities(show: Show, clues: [Clue]) -> List<Tuning> {
+  var found = List<Tuning>()
+  for bass in -max_error..=max_error {
+    for baritone in -max_error..=max_error {
+      for lead in -max_error..=max_error {
+        for tenor in -max_error..=max_error {
+          errors = Tuning { bass, baritone, lead, tenor }
+          if fits(show, errors, clues) { found.push(errors) }
+        }
+      }
+    }
+  }
+
+  found
+}
+
+pub fn could_be(possible: [Tuning], singer: Singer, error: Steps) -> Bool {
+  possible.any(errors => errors.steps(singer) == error)
+}
+
+pub fn pipe_settings(show: Show) -> List<Pipe> {
+  show.pipe_notes().flat_map(note => bends.map(bend => Pipe { note, bend }))
+}
+
+// The setting that leaves the fewest possibilities on average. It's none if no breath could tell
+// any of them apart.
+pub fn best_pipe(show: Show, possible: [Tuning]) -> Pipe? {
+  best = try pipe_settings(show).min_by(pipe => confused_pairs(show, possible, pipe))
+  if confused_pairs(show, possible, best) < possible.size * possible.size { best } else { none }
+}
+
+// How many ordered pairs of possibilities give the same reading with this pipe.
+fn confused_pairs(show: Show, possible: [Tuning], pipe: Pipe) -> Int {
+  var group_sizes = Map<List<Int>, Int>()
+  for errors in possible {
+    group_sizes.get_or_insert(reading(show, errors, pipe), 0) += 1
+  }
+
+  group_sizes.values().sum(size => size * size)
+}
