@@ -1,0 +1,97 @@
+// One attempt at a show: the breaths that are spent, the corrections, and the verdict.
+import ./deduction { Clue }
+import ./pulses { Pipe, reading }
+import ./shows { Show }
+import ./tuning { Singer, Steps, Tuning }
+
+pub type Round {
+  pub readonly show: Show,
+  pub readonly errors: Tuning,
+  pub readonly clues: List<Clue> = [],
+  pub readonly corrections: Tuning = Tuning {},
+  pub readonly is_sung: Bool = false,
+}
+  claim @clues.size <= @show.breaths
+  // Every clue stays true of the singers, and came from a note that's on the pipe.
+  claim every clue in @clues { clue.counts == reading(@show, @errors, clue.pipe) }
+  claim every clue in @clues { @show.pipe_notes().has(clue.pipe.note) }
+
+pub fn Round.new(show: Show, errors: Tuning) -> Round {
+  claim result.show == show and result.errors == errors and result.clues.is_empty()
+  claim result.corrections == Tuning {} and not result.is_sung
+
+  Round { show, errors }
+}
+
+pub fn Round.breaths_left(self) -> Int { @show.breaths - @clues.size }
+
+pub fn Round.has_tried(self, pipe: Pipe) -> Bool { @clues.any(clue => clue.pipe == pipe) }
+
+// A setting that's been tried has nothing new to tell, so it's free to hear again.
+pub fn Round.can_blow(self, pipe: Pipe) -> Bool {
+  @has_tried(pipe) or (not @is_sung and @breaths_left() > 0 and @show.pipe_notes().has(pipe.note))
+}
+
+// Returns false if the pipe can't be blown.
+pub fn Round.blow(edit self, pipe: Pipe) -> Bool {
+  claim result == (old self).can_blow(pipe) and result == @has_tried(pipe)
+  claim @show == old @show and @errors == old @errors
+  claim @corrections == old @corrections and @is_sung == old @is_sung
+  claim if result and not (old self).has_tried(pipe) {
+    @clues.size == old @clues.size + 1 and @clues[..old @clues.size] == old @clues
+  } else {
+    @clues == old @clues
+  }
+
+  if not @can_blow(pipe) { return false }
+  if not @has_tried(pipe) {
+    @clues.push(Clue { pipe, counts: reading(@show, @errors, pipe) })
+  }
+
+  true
+}
+
+// The singers don't act on a correction until they sing, and by then it's final.
+pub fn Round.correct(edit self, singer: Singer, steps: Steps) {
+  claim @show == old @show and @errors == old @errors
+  claim @clues == old @clues and @is_sung == old @is_sung
+  claim every other: Singer {
+    @corrections.steps(other)
+      == if other == singer and not @is_sung { steps } else { (old @corrections).steps(other) }
+  }
+
+  if not @is_sung { @corrections.set(singer, steps) }
+}
+
+pub fn Round.sing(edit self) {
+  claim @is_sung and @corrections == old @corrections
+  claim @show == old @show and @errors == old @errors and @clues == old @clues
+
+  @is_sung = true
+}
+
+// How far off a singer still is, once he has followed his correction.
+pub fn Round.miss(self, singer: Singer) -> Int {
+  @errors.steps(singer) + @corrections.steps(singer)
+}
+
+pub fn Round.rings(self) -> Bool {
+  claim result == (@corrections == right_corrections(@errors))
+
+  // No chord is said to ring while someone is off his note, or to be sour while nobody is.
+  claim result == every singer: Singer {
+    pulses.sung_pitch(@show, singer, @errors.steps(singer) + @corrections.steps(singer), 1)
+      == @show.fundamental * @show.note_of(singer)
+  }
+
+  Singer.all.all(singer => @miss(singer) == 0)
+}
+
+spec fn right_corrections(errors: Tuning) -> Tuning {
+  Tuning {
+    bass: -errors.bass,
+    baritone: -errors.baritone,
+    lead: -errors.lead,
+    tenor: -errors.tenor,
+  }
+}
