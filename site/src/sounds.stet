@@ -1,0 +1,66 @@
+// The tones in each of the sounds that the page makes.
+import ./pulses { Pipe, harmonic_count, harmonic_on, pipe_pitch, singers_on, sung_pitch }
+import ./shows { Show }
+import ./synth { Sound, Tone }
+import ./tuning { Singer, Tuning, hertz }
+
+pub const performance_seconds = 8
+
+// The quartet hums while the pipe is blown. The harmonics that meet the pipe are brought up to be
+// as loud as it is between them, which makes the throb as deep as it can be.
+pub fn breath(show: Show, errors: Tuning, pipe: Pipe) -> Sound {
+  reference = pipe_pitch(show, pipe)
+  share = 1.0 / F64(singers_on(show, pipe.note).size)
+  var tones: List<Tone> = [Tone { pitch: reference, level: 1.0 }]
+  for singer in Singer.all {
+    for harmonic in 1..=harmonic_count {
+      pitch = sung_pitch(show, singer, errors.steps(singer), harmonic)
+      level = if harmonic_on(show, singer, pipe.note) != some(harmonic) {
+        0.3 / F64(harmonic * harmonic)
+      } else if pitch == reference {
+        share
+      } else {
+        // He starts out opposite the pipe, so that the breath begins and ends between two pulses.
+        -share
+      }
+
+      tones.push(Tone { pitch, level })
+    }
+  }
+
+  Sound { tones }
+}
+
+pub fn chord(show: Show, errors: Tuning) -> Sound {
+  Sound { tones: voices(show, errors, Tuning {}), fade_seconds: 0.5 }
+}
+
+// The singers begin on their sour chord, and slide to wherever their corrections send them.
+pub fn performance(show: Show, errors: Tuning, corrections: Tuning) -> Sound {
+  tones = voices(show, errors, corrections)
+  Sound { tones, seconds: performance_seconds, fade_seconds: 1.2, has_echo: true }
+}
+
+fn voices(show: Show, errors: Tuning, corrections: Tuning) -> List<Tone> {
+  var tones = List<Tone>()
+  for singer in Singer.all {
+    error = errors.steps(singer)
+    for harmonic in 1..=harmonic_count {
+      first = sung_pitch(show, singer, error, harmonic)
+      pitch = sung_pitch(show, singer, error + corrections.steps(singer), harmonic)
+      tones.push(Tone { pitch, level: open_vowel(pitch) / F64(harmonic), scoop: first - pitch })
+    }
+  }
+
+  tones
+}
+
+// A mouth that's singing "ah" favors the harmonics near these two frequencies.
+fn open_vowel(pitch: Int) -> F64 {
+  1.0 + 1.6 * resonance(pitch, 720.0) + 1.2 * resonance(pitch, 1150.0)
+}
+
+fn resonance(pitch: Int, center: F64) -> F64 {
+  distance = (hertz(pitch) - center) / 180.0
+  (-distance * distance).exp()
+}
