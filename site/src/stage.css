@@ -1,0 +1,13 @@
+#stage {
+  display: block;
+  width: 100%;
+  border-radius: 14px;
+  box-shadow: 0 0 0 2px #d8a640, 0 12px 30px rgb(0 0 0 / 0.4);
+}
+
+.name {
+  fill: var(--voice-light);
+  font: 700 18px var(--font-heading);
+  letter-spacing: 0.06em;
+  text-anchor: middle;
+}
