@@ -26,3 +26,12 @@ body {
 .baritone { --voice: #1d6b47; --voice-light: #7fd9a8 }
 .lead { --voice: #b3262d; --voice-light: #ff9a8f }
 .tenor { --voice: #7a3e9d; --voice-light: #d7a8f5 }
+
+button.on-night {
+  color: var(--paper);
+  background: rgb(255 255 255 / 0.07);
+  border-color: rgb(255 255 255 / 0.25);
+}
+
+button.on-night:hover { background: rgb(255 255 255 / 0.16) }
+button.on-night:focus-visible { outline-color: var(--gold) }

@@ -5,6 +5,8 @@
   margin-inline: auto;
   padding: 14px 24px 32px;
   color: var(--paper);
+  background: none;
+  align-content: start;
 }
 
 header { display: flex; flex-wrap: wrap; align-items: center; gap: 8px }

@@ -1,9 +1,27 @@
+import icons { Icon }
+import ./game
+import ./playback
+import ./speaker { BrowserSpeaker, Speaker }
 import ./stage { Stage }
+
+with Speaker = BrowserSpeaker {}
 
 view Page() {
   <div class="theater light">
     <header>
       <h1>"Who's " <em>"Flat"</em> " in the Quartet"</h1>
+      <button class="on-night" on.click={game.hear_chord()}>
+        <Icon name={icons.music}/>
+        "Hear the chord"
+      </button>
+      <button
+        class="on-night icon"
+        aria-label="Mute"
+        aria-pressed={playback.is_muted}
+        on.click={playback.toggle_mute()}
+      >
+        <Icon name={if playback.is_muted { icons.volume_x } else { icons.volume_2 }}/>
+      </button>
     </header>
     <main>
       <div class="house"><Stage/></div>

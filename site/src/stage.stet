@@ -1,5 +1,6 @@
 // The four barbers on their stage.
-import ./barber { Barber }
+import ./barber { Barber, Mood }
+import ./playback
 import ./scenery
 import ./tuning { Singer }
 
@@ -10,6 +11,8 @@ table place_of(singer: Singer) -> (Int, Int) {
   :lead     => (486, 228)
   :tenor    => (644, 250)
 }
+
+live mood: Mood = if playback.cue is none { :resting } else { :singing }
 
 pub view Stage() {
   <svg
@@ -22,7 +25,7 @@ pub view Stage() {
     <scenery.Backdrop is_ringing={false}/>
     for singer in Singer.all {
       (x, y) = place_of(singer)
-      <g transform="translate({x} {y})"><Barber singer={singer} mood={:resting} voice={0.0}/></g>
+      <g transform="translate({x} {y})"><Barber singer={singer} mood={@mood} voice={0.0}/></g>
     }
     <scenery.Apron/>
     for singer in Singer.all {

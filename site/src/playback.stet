@@ -1,0 +1,51 @@
+// What's sounding now, and how far along it is. The drawings follow this clock, which runs the same
+// whether or not anything can be heard.
+import storage
+import ./pulses { Pipe }
+import ./speaker { Speaker }
+import ./synth { Sound }
+
+pub type Cue = chord | breath(Pipe) | performance
+
+pub var cue: Cue? = none
+pub var seconds = 0.0
+
+live muted = storage.slot("muted", false)
+pub live is_muted = @muted.value
+
+// A new sound cuts off the one before it.
+pub action play(new_cue: Cue, sound: Sound) {
+  restart if running
+
+  Speaker.stop()
+  @cue = new_cue
+  @seconds = 0.0
+  delay = await start_speaker(sound)
+  began = Clock.monotonic()
+  while @seconds < F64(sound.seconds) {
+    _ = await Window.next_frame()
+    @seconds = max((Clock.monotonic() - began - delay).float_seconds(), 0.0)
+  }
+
+  @cue = none
+}
+
+fn start_speaker(sound: Sound) -> Duration {
+  if @is_muted { return 0s }
+  answer = await Speaker.play(sound)
+
+  // The player may have muted the page while the speaker was waking up.
+  if @is_muted { Speaker.stop() }
+  if answer is :starts_in(delay) { delay } else { 0s }
+}
+
+pub fn stop() {
+  play.stop()
+  Speaker.stop()
+  @cue = none
+}
+
+pub fn toggle_mute() {
+  @muted.set(not @is_muted)
+  Speaker.stop()
+}

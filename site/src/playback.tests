@@ -1,0 +1,35 @@
+import test_tabs { css, open_tab, wait }
+import ./helpers { FakeSpeaker }
+
+with test_tabs, Speaker = FakeSpeaker {}
+
+test "the barbers sing for as long as the chord sounds" {
+  tab = open_tab("/")
+  tab.click("Hear the chord")
+  expect Speaker.play.calls.size == 1
+  wait(3900ms)
+  expect tab.count(css(".barber.singing")) == 4
+  wait(200ms)
+  expect tab.count(css(".barber.resting")) == 4
+}
+
+test "the picture waits for a speaker that's slow to start" {
+  tab = open_tab("/")
+  Speaker.play.answer_next(:starts_in(500ms))
+  tab.click("Hear the chord")
+  wait(4400ms)
+  expect tab.count(css(".barber.singing")) == 4
+  wait(200ms)
+  expect tab.count(css(".barber.resting")) == 4
+}
+
+test "muting stops the sound but not the picture, and is remembered" {
+  tab = open_tab("/")
+  tab.click("Hear the chord")
+  stops = Speaker.stop.calls.size
+  tab.click("Mute")
+  expect Speaker.stop.calls.size == stops + 1 and tab.count(css(".barber.singing")) == 4
+  tab.reload()
+  tab.click("Hear the chord")
+  expect Speaker.play.calls.size == 1 and tab.count(css(".barber.singing")) == 4
+}
