@@ -15,11 +15,11 @@
 
   --radius: 10px;
   --font-heading: "Bookman Old Style", Rockwell, Georgia, "DejaVu Serif", serif;
+
+  background: var(--night);
 }
 
-body {
-  background: radial-gradient(120% 70% at 50% 0, #1d3d49, var(--night)) fixed var(--night);
-}
+body { min-height: 100dvh; background: radial-gradient(120% 600px at 50% 0, #1d3d49, var(--night)) }
 
 /* Each singer has a color, which is darker on paper than it is on the stage. */
 .bass { --voice: #2b5797; --voice-light: #86b4f7 }
@@ -35,3 +35,38 @@ button.on-night {
 
 button.on-night:hover { background: rgb(255 255 255 / 0.16) }
 button.on-night:focus-visible { outline-color: var(--gold) }
+
+.paper {
+  display: grid;
+  grid-template-columns: minmax(0, 1fr);
+  gap: 10px;
+  padding: 14px 16px 16px;
+  border-radius: 14px;
+  color: var(--ink);
+  background: var(--paper);
+  box-shadow: 0 8px 24px rgb(0 0 0 / 0.3);
+}
+
+.paper > header { display: flex; flex-wrap: wrap; align-items: center; gap: 6px 14px }
+.paper h2 { margin: 0 auto 0 0; font: 700 1.05rem var(--font-heading); letter-spacing: 0 }
+.paper p { margin: 0 }
+
+/* A radio button that's drawn as a tile. The input itself lies unseen over the whole of it. */
+.choice {
+  position: relative;
+  display: flex;
+  flex-direction: column;
+  align-items: center;
+  justify-content: center;
+  gap: 0;
+  border: 1px solid var(--rule);
+  border-radius: 8px;
+  background: #fffcf3;
+  font-weight: 600;
+  line-height: 1.3;
+}
+
+.choice input { position: absolute; inset: 0; width: 100%; height: 100%; margin: 0; opacity: 0; cursor: pointer }
+.choice:has(:enabled):hover { border-color: var(--ink) }
+.choice:has(:checked) { border-color: var(--ink); background: #f8d988; box-shadow: 0 0 0 1px var(--ink) }
+.choice:has(:focus-visible) { outline: 2px solid var(--red); outline-offset: 2px }

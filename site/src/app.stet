@@ -1,5 +1,6 @@
 import icons { Icon }
 import ./game
+import ./pitch_pipe { PitchPipe }
 import ./playback
 import ./speaker { BrowserSpeaker, Speaker }
 import ./stage { Stage }
@@ -25,6 +26,7 @@ view Page() {
     </header>
     <main>
       <div class="house"><Stage/></div>
+      <div class="desk"><PitchPipe/></div>
     </main>
   </div>
 }

@@ -2,6 +2,7 @@
 import router
 import ./deal { deal }
 import ./playback
+import ./pulses { Bend, Pipe }
 import ./round { Round }
 import ./shows { Show }
 import ./sounds
@@ -9,6 +10,7 @@ import ./sounds
 const seed_count = 1_000_000
 
 pub var round = first_round()
+pub var pipe = Pipe { note: @round.show.pipe_notes()[0] }
 
 // An address such as ?show=2&quartet=17 always deals the same quartet.
 fn first_round() -> Round {
@@ -19,4 +21,13 @@ fn first_round() -> Round {
 
 pub fn hear_chord() {
   playback.play(:chord, sounds.chord(@round.show, @round.errors))
+}
+
+pub fn choose_note(note: Int) { @pipe.note = note }
+
+pub fn bend_pipe(bend: Bend) { @pipe.bend = bend }
+
+pub fn blow(setting: Pipe) {
+  if not @round.blow(setting) { return }
+  playback.play(:breath(setting), sounds.breath(@round.show, @round.errors, setting))
 }

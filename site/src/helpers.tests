@@ -1,5 +1,9 @@
+import test_tabs { BrowserTab, css, open_tab, wait }
+import ./deal { deal }
+import ./shows { Show }
 import ./speaker { Speaker }
 import ./synth { Sound }
+import ./tuning { Tuning }
 
 pub data FakeSpeaker {}
 
@@ -7,4 +11,24 @@ pub FakeSpeaker is Speaker {
   fn play(self, _sound: Sound) -> Speaker.play { :starts_in(0s) }
 
   fn stop(self) {}
+}
+
+// Opens a show with a quartet that has just these errors.
+pub fn open_quartet(show: Show, seed: Int, errors: Tuning) -> BrowserTab {
+  expect deal(show, seed) == errors
+  tab = open_tab("/?show={show.number()}&quartet={seed}")
+  tab.set_frame_rate(20)
+  tab
+}
+
+pub fn set_pipe(tab: BrowserTab, note: Str, bend: Str) {
+  tab.click(css("label:has([name=note])", showing: note))
+  tab.click(css("label:has([name=bend])", showing: bend))
+}
+
+// Sets the pipe, blows it, and waits for the breath to end.
+pub fn blow(tab: BrowserTab, note: Str, bend: Str = "true") {
+  set_pipe(tab, note, bend)
+  tab.click("Blow")
+  wait(4100ms)
 }

@@ -1,0 +1,40 @@
+// How the page puts pitches and pulses into words.
+import ./pulses { Bend, Pipe, harmonic_on, pipe_pitch }
+import ./shows { Show }
+import ./tuning { Singer, hertz }
+
+const note_names: List<Text> = ["C", "D♭", "D", "E♭", "E", "F", "G♭", "G", "A♭", "A", "B♭", "B"]
+
+// The name of the nearest key on a piano, such as G3.
+pub fn note_name(show: Show, note: Int) -> Text {
+  semitones_above_a4 = (12.0 * (hertz(show.fundamental * note) / 440.0).log2()).round()
+  semitones_above_c0 = 57 + semitones_above_a4.to_int_clamped()
+  "{note_names[semitones_above_c0 % 12]}{semitones_above_c0 / 12}"
+}
+
+pub fn frequency(show: Show, pipe: Pipe) -> Text {
+  "{hertz(pipe_pitch(show, pipe)).to_fixed(2)} Hz"
+}
+
+pub fn error(steps: Int) -> Text {
+  if steps < 0 { "{-steps} flat" } else if steps > 0 { "{steps} sharp" } else { "in tune" }
+}
+
+pub fn bend(steps: Bend) -> Text {
+  if steps == 0 { "true" } else { error(steps) }
+}
+
+pub fn pipe(show: Show, setting: Pipe) -> Text {
+  "{note_name(show, setting.note)}, {bend(setting.bend)}"
+}
+
+// A singer, and which of his harmonics is on this note if it's an overtone.
+pub fn voice(show: Show, singer: Singer, note: Int) -> Text {
+  match harmonic_on(show, singer, note) {
+    some(harmonic) if harmonic > 1 => "{singer.label} ×{harmonic}"
+    else => singer.label
+  }
+}
+
+expect [4, 5, 6, 7].map(note => note_name(:bad_apple, note)) == ["G3", "B3", "D4", "F4"]
+expect [7, 10, 12].map(note => note_name(:close_shave, note)) == ["D♭4", "G4", "B♭4"]
