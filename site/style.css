@@ -70,3 +70,5 @@ button.on-night:focus-visible { outline-color: var(--gold) }
 .choice:has(:enabled):hover { border-color: var(--ink) }
 .choice:has(:checked) { border-color: var(--ink); background: #f8d988; box-shadow: 0 0 0 1px var(--ink) }
 .choice:has(:focus-visible) { outline: 2px solid var(--red); outline-offset: 2px }
+
+label.switch { display: flex; align-items: center; gap: 7px; color: var(--faded); font-size: 0.85rem; font-weight: 400 }

@@ -1,5 +1,6 @@
 import icons { Icon }
 import ./game
+import ./notebook { Notebook }
 import ./pitch_pipe { PitchPipe }
 import ./playback
 import ./speaker { BrowserSpeaker, Speaker }
@@ -26,7 +27,7 @@ view Page() {
     </header>
     <main>
       <div class="house"><Stage/></div>
-      <div class="desk"><PitchPipe/></div>
+      <div class="desk"><PitchPipe/><Notebook/></div>
     </main>
   </div>
 }

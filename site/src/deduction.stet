@@ -2,7 +2,7 @@
 // singers' real errors, so the page's help can't give away more than the pulses have.
 import ./pulses { Pipe, bends, reading }
 import ./shows { Show }
-import ./tuning { Singer, Steps, Tuning, max_error }
+import ./tuning { Singer, Steps, Tuning, all_steps }
 
 // One breath, and the pulses that it made.
 pub data Clue { pipe: Pipe, counts: List<Int> }
@@ -15,10 +15,10 @@ pub fn fits(show: Show, errors: Tuning, clues: [Clue]) -> Bool {
 // Every way that the quartet could be off, given these clues.
 pub fn possibilities(show: Show, clues: [Clue]) -> List<Tuning> {
   var found = List<Tuning>()
-  for bass in -max_error..=max_error {
-    for baritone in -max_error..=max_error {
-      for lead in -max_error..=max_error {
-        for tenor in -max_error..=max_error {
+  for bass in all_steps {
+    for baritone in all_steps {
+      for lead in all_steps {
+        for tenor in all_steps {
           errors = Tuning { bass, baritone, lead, tenor }
           if fits(show, errors, clues) { found.push(errors) }
         }
@@ -31,6 +31,13 @@ pub fn possibilities(show: Show, clues: [Clue]) -> List<Tuning> {
 
 pub fn could_be(possible: [Tuning], singer: Singer, error: Steps) -> Bool {
   possible.any(errors => errors.steps(singer) == error)
+}
+
+// The errors that would have this singer make one of the clue's throbs.
+pub fn errors_that_explain(show: Show, singer: Singer, clue: Clue) -> List<Steps> {
+  all_steps.filter(error => {
+    pulses.pulses(show, singer, error, clue.pipe) is some(count) and clue.counts.has(count)
+  })
 }
 
 pub fn pipe_settings(show: Show) -> List<Pipe> {

@@ -32,3 +32,12 @@ pub fn blow(tab: BrowserTab, note: Str, bend: Str = "true") {
   tab.click("Blow")
   wait(4100ms)
 }
+
+// Reads a ribbon back from the page, as its loudness at each point of a breath.
+pub fn drawn_levels(tab: BrowserTab, polygon: Str, height: F64) -> List<F64> {
+  points = (tab.attribute(css(polygon), "points") else panic("no ribbon")).split(' ').list()
+  points[..points.size / 2].map(point => {
+    (_, y) = point.cut(',')
+    -2.0 * (y?.to_float() else panic("a point has two numbers")) / height
+  })
+}

@@ -4,11 +4,13 @@ import storage
 import ./pulses { Pipe }
 import ./speaker { Speaker }
 import ./synth { Sound }
+import ./tuning { breath_seconds }
 
 pub type Cue = chord | breath(Pipe) | performance
 
 pub var cue: Cue? = none
 pub var seconds = 0.0
+pub live breath_progress = min(@seconds / F64(breath_seconds), 1.0)
 
 live muted = storage.slot("muted", false)
 pub live is_muted = @muted.value

@@ -16,6 +16,8 @@ pub table Singer | label: Str {
 // A negative number is flat, and a positive one is sharp.
 pub type Steps = Int where -max_error <= it <= max_error
 
+pub const all_steps: List<Steps> = [-5, -4, -3, -2, -1, 0, 1, 2, 3, 4, 5]
+
 // A number of steps for each singer, which may be their errors or their corrections.
 pub data Tuning { bass: Steps = 0, baritone: Steps = 0, lead: Steps = 0, tenor: Steps = 0 }
 
@@ -44,5 +46,6 @@ pub fn Tuning.off_count(self) -> Int { Singer.all.count(singer => @steps(singer)
 
 pub fn hertz(pitch: Int) -> F64 { F64(pitch) / F64(breath_seconds) }
 
+expect all_steps.size == 2 * max_error + 1
 expect hertz(1760) == 440.0
 expect Tuning { bass: -2, tenor: 5 }.off_count() == 2

@@ -1,5 +1,6 @@
 // How the page puts pitches and pulses into words.
-import ./pulses { Bend, Pipe, harmonic_on, pipe_pitch }
+import ./deduction { Clue }
+import ./pulses { Bend, Pipe, harmonic_on, pipe_pitch, singers_on }
 import ./shows { Show }
 import ./tuning { Singer, hertz }
 
@@ -34,6 +35,25 @@ pub fn voice(show: Show, singer: Singer, note: Int) -> Text {
     some(harmonic) if harmonic > 1 => "{singer.label} ×{harmonic}"
     else => singer.label
   }
+}
+
+// What one breath says by itself, without the help of any other.
+pub fn meaning(show: Show, clue: Clue) -> Text {
+  tally = list(clue.counts.map(count => "{count}"), "and")
+  noun = if clue.counts == [1] { "pulse" } else { "pulses" }
+  options = singers_on(show, clue.pipe.note).map(singer => {
+    errors = deduction.errors_that_explain(show, singer, clue).map(error)
+    "{singer.label} is {list(errors, "or")}."
+  })
+
+  "{tally} {noun}. {options.join(" ")}"
+}
+
+// Joins phrases as in "this, that or the other".
+pub fn list(phrases: [Text], conjunction: Str) -> Text {
+  last = phrases.last() else return ""
+  if phrases.size == 1 { return last }
+  "{phrases[..phrases.size - 1].join(", ")} {conjunction} {last}"
 }
 
 expect [4, 5, 6, 7].map(note => note_name(:bad_apple, note)) == ["G3", "B3", "D4", "F4"]

@@ -1,0 +1,83 @@
+import test_tabs { BrowserTab, css, wait }
+import ./helpers { FakeSpeaker, blow, drawn_levels, open_quartet, set_pipe }
+import ./listening
+import ./speaker { Speaker }
+import ./tuning { Tuning }
+
+with test_tabs, Speaker = FakeSpeaker {}
+
+// Counts the beads in one strand of the newest entry, by their shape alone.
+fn beads(tab: BrowserTab, strand: Int) -> Int {
+  levels = drawn_levels(tab, ".entry:first-child > svg:nth-of-type({strand}) polygon", 26.0)
+  var count = 0
+  for index in 1..levels.size {
+    if levels[index - 1] < 0.6 <= levels[index] { count += 1 }
+  }
+
+  count
+}
+
+test "a flat lead throbs faster against a sharp pipe, and the others hold steady" {
+  tab = open_quartet(:bad_apple, 1, Tuning { lead: -2 })
+  blow(tab, "G3")
+  expect beads(tab, 1) == 0 and tab.name_of(css(".entry .strand")) == "A steady tone"
+  blow(tab, "D4")
+  expect beads(tab, 1) == 2
+  blow(tab, "D4", "1 sharp")
+  expect beads(tab, 1) == 3 and tab.name_of(css(".entry:first-child .strand")) == "3 pulses"
+  expect tab.texts(css(".entry strong")) == ["D4, 1 sharp", "D4, true", "G3, true"]
+}
+
+test "the beads swell and fade with the samples that went to the speaker" {
+  tab = open_quartet(:double_trouble, 1, Tuning { bass: -4, baritone: -5 })
+  blow(tab, "B♭4", "1 sharp")
+  expect beads(tab, 1) == 11
+  sound = Speaker.play.calls[0].args.sound
+  samples = sound.samples()
+  levels = drawn_levels(tab, ".entry polygon", 26.0)
+  for index in 8..levels.size - 8 {
+    heard = listening.loudness(sound, samples, 466.25, F64(index) / F64(levels.size - 1))
+    expect heard.is_near(levels[index], 0.03)
+  }
+}
+
+test "overlapping singers get a strand each, slowest first" {
+  tab = open_quartet(:last_chord, 7, Tuning { bass: -3, baritone: 1, lead: -2, tenor: 5 })
+  blow(tab, "A4", "1 flat")
+  expect [1, 2, 3].map(strand => beads(tab, strand)) == [3, 6, 8]
+  tab.click("Check my count of A4, 1 flat")
+  expect tab.texts(css(".meaning")) == [
+    "3, 6 and 8 pulses. Bass is 3 flat. Baritone is 2 flat or 1 sharp."
+      + " Tenor is 4 flat, 2 sharp or 5 sharp.",
+  ]
+}
+
+test "the counting is left to the player until they ask" {
+  tab = open_quartet(:bad_apple, 1, Tuning { lead: -2 })
+  blow(tab, "D4", "1 flat")
+  blow(tab, "D4")
+  expect tab.count(css(".entry text")) == 0 and tab.count(css(".meaning")) == 0
+  tab.click("Check my count of D4, true")
+  expect tab.texts(css(".entry text")) == ["1", "2"]
+  tab.click("Count for me")
+  expect tab.texts(css(".meaning"))
+    == ["2 pulses. Lead is 2 flat or 2 sharp.", "1 pulse. Lead is 2 flat or in tune."]
+}
+
+test "a strand is drawn as it's heard, and is finished if another breath cuts it off" {
+  tab = open_quartet(:bad_apple, 1, Tuning { lead: -2 })
+  tab.click("Blow")
+  wait(1s)
+  expect 94.0 < heard_width(tab, ".entry") <= 100.0
+  set_pipe(tab, "D4", "true")
+  tab.click("Blow")
+  expect heard_width(tab, ".entry:first-child") == 0.0
+  expect heard_width(tab, ".entry:last-child") == 400.0
+  tab.click("Replay G3, true")
+  expect heard_width(tab, ".entry:last-child") == 0.0
+  expect tab.texts(css(".breaths")) == ["4 breaths left"]
+}
+
+fn heard_width(tab: BrowserTab, entry: Str) -> F64 {
+  tab.attribute(css("{entry} .heard"), "width")?.to_float() else panic("no width")
+}
