@@ -11,6 +11,7 @@ const seed_count = 1_000_000
 
 pub var round = first_round()
 pub var pipe = Pipe { note: @round.show.pipe_notes()[0] }
+pub var last_blown: Pipe? = none
 
 // An address such as ?show=2&quartet=17 always deals the same quartet.
 fn first_round() -> Round {
@@ -29,5 +30,6 @@ pub fn bend_pipe(bend: Bend) { @pipe.bend = bend }
 
 pub fn blow(setting: Pipe) {
   if not @round.blow(setting) { return }
+  @last_blown = setting
   playback.play(:breath(setting), sounds.breath(@round.show, @round.errors, setting))
 }

@@ -83,7 +83,7 @@ view Breaths(left: Int, total: Int) {
 view Dial() {
   live turn = -45 * game.pipe.note - 12 * game.pipe.bend
 
-  <svg class.blown={playback.cue is some(:breath(_))} viewBox="-20 -20 40 40" aria-hidden="true">
+  <svg class.blown={playback.blown is not none} viewBox="-20 -20 40 40" aria-hidden="true">
     <g style.transform="rotate({@turn}deg)">
       <circle class="rim" r="19"/>
       <circle class="plate" r="10"/>

@@ -8,7 +8,10 @@ import ./tuning { breath_seconds }
 
 pub type Cue = chord | breath(Pipe) | performance
 
+// Test this with `is`. In a page, Stet 56 gets `cue == some(:chord)` wrong.
 pub var cue: Cue? = none
+pub live blown = if @cue is some(:breath(pipe)) { some(pipe) } else { none }
+
 pub var seconds = 0.0
 pub live breath_progress = min(@seconds / F64(breath_seconds), 1.0)
 

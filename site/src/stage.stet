@@ -1,7 +1,12 @@
 // The four barbers on their stage.
 import ./barber { Barber, Mood }
+import ./game
+import ./loudness
+import ./marquee { Marquee }
 import ./playback
+import ./pulses { pipe_pitch, singers_on }
 import ./scenery
+import ./sounds
 import ./tuning { Singer }
 
 // Where the middle of a singer's face is.
@@ -12,7 +17,22 @@ table place_of(singer: Singer) -> (Int, Int) {
   :tenor    => (644, 250)
 }
 
-live mood: Mood = if playback.cue is none { :resting } else { :singing }
+// The lights are on the singers whom the pipe meets, or is about to.
+live lit = singers_on(game.round.show, (playback.blown else game.pipe).note)
+
+// They all move with the blend, since a mouth that followed its own throb would give him away.
+live throb = if playback.blown is some(pipe) {
+  tones = sounds.breath(game.round.show, game.round.errors, pipe).tones
+  loudness.of_blend(tones, pipe_pitch(game.round.show, pipe), playback.breath_progress)
+} else {
+  0.0
+}
+
+live mood: Mood = match playback.cue {
+  none => :resting
+  some(:breath(_)) => :humming
+  some(_) => :singing
+}
 
 pub view Stage() {
   <svg
@@ -23,13 +43,33 @@ pub view Stage() {
   >
     <barber.Stripes/>
     <scenery.Backdrop is_ringing={false}/>
-    for singer in Singer.all {
-      (x, y) = place_of(singer)
-      <g transform="translate({x} {y})"><Barber singer={singer} mood={@mood} voice={0.0}/></g>
-    }
+    for singer in Singer.all { <Spotlight singer={singer}/> }
+    <Marquee/>
+    for singer in Singer.all { <Performer singer={singer}/> }
     <scenery.Apron/>
     for singer in Singer.all {
       <text class="name {singer.name}" x={place_of(singer).0} y="409">{singer.label}</text>
     }
   </svg>
+}
+
+view Spotlight(singer: Singer) {
+  <path
+    class="spotlight {singer.name}"
+    class.lit={@lit.has(singer) and @mood is :resting | :humming}
+    d="M{place_of(singer).0 - 22} 110 h44 l68 280 h-180 Z"
+  />
+}
+
+view Performer(singer: Singer) {
+  (x, y) = place_of(singer)
+  is_lit = @lit.has(singer)
+
+  <g
+    class="performer"
+    class.dim={playback.blown is not none and not is_lit}
+    transform="translate({x} {y})"
+  >
+    <Barber singer={singer} mood={@mood} voice={if is_lit { @throb } else { 0.1 }}/>
+  </g>
 }

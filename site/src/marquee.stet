@@ -1,0 +1,53 @@
+// The sign above the barbers, which shows what's being heard.
+import ./game
+import ./loudness
+import ./playback
+import ./pulses { Pipe, pipe_pitch }
+import ./ribbon
+import ./sounds
+import ./words
+
+const width = 560.0
+const ribbon_height = 56.0
+
+pub view Marquee() {
+  <g transform="translate(120 66)">
+    <rect class="sign" x="-22" y="-54" width={width + 44.0} height="102" rx="14"/>
+    <rect class="bulbs" x="-22" y="-54" width={width + 44.0} height="102" rx="14" pathLength="60"/>
+    if playback.cue is some(:chord) {
+      <Banner top="Listen to it churn" bottom="“Aaaaaaaaaaah!”"/>
+    } else if game.last_blown is some(pipe) {
+      <Blend pipe={pipe}/>
+    } else {
+      <Banner top="Four barbers hold one enormous chord" bottom="Something in it is sour"/>
+    }
+  </g>
+}
+
+view Banner(top: Str, bottom: Str) {
+  <text class="caption" x={width / 2.0} y="-18">{top}</text>
+  <text class="headline" x={width / 2.0} y="22">{bottom}</text>
+}
+
+// The loudness of the pipe and the singers who meet it, all mixed together.
+view Blend(pipe: Pipe) {
+  live show = game.round.show
+  live tones = sounds.breath(@show, game.round.errors, pipe).tones
+  live levels =
+    ribbon.sample(480, moment => loudness.of_blend(@tones, pipe_pitch(@show, pipe), moment))
+  live is_sounding = playback.blown == some(pipe)
+  live heard = if @is_sounding { width * playback.breath_progress } else { width }
+
+  <text class="caption" x={width / 2.0} y="-29">"What you hear at {words.pipe(@show, pipe)}"</text>
+  <line class="rail" x2={width} y1="9" y2="9"/>
+  <svg y="-21" width={@heard} height="60">
+    <polygon
+      class="blend"
+      transform="translate(0 30)"
+      points={ribbon.outline(@levels, width, ribbon_height)}
+    />
+  </svg>
+  if @is_sounding {
+    <line class="needle" x1={@heard} x2={@heard} y1="-21" y2="39"/>
+  }
+}

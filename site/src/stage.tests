@@ -1,0 +1,42 @@
+import test_tabs { css, wait }
+import ./helpers { FakeSpeaker, blow, drawn_levels, open_quartet, set_pipe }
+import ./listening
+import ./speaker { Speaker }
+import ./tuning { Tuning }
+
+with test_tabs, Speaker = FakeSpeaker {}
+
+test "the sign draws the blend that went to the speaker" {
+  tab = open_quartet(:last_chord, 7, Tuning { bass: -3, baritone: 1, lead: -2, tenor: 5 })
+  blow(tab, "A4", "1 flat")
+  expect tab.texts(css(".caption")) == ["What you hear at A4, 1 flat"]
+  sound = Speaker.play.calls[0].args.sound
+  samples = sound.samples()
+  levels = drawn_levels(tab, ".blend", 56.0)
+  for index in 15..levels.size - 15 {
+    heard = listening.loudness(sound, samples, 440.75, F64(index) / F64(levels.size - 1))
+    expect heard.is_near(levels[index], 0.03)
+  }
+}
+
+test "the lights follow the pipe, but stay put during a breath" {
+  tab = open_quartet(:hide_and_seek, 0, Tuning { bass: -5, baritone: 4, tenor: 2 })
+  set_pipe(tab, "F4", "true")
+  expect tab.count(css(".lit")) == 2 and tab.count(css(".lit:is(.bass, .lead)")) == 2
+  tab.click("Blow")
+  set_pipe(tab, "A4", "true")
+  expect tab.count(css(".lit:is(.bass, .lead)")) == 2 and tab.count(css(".dim .tenor")) == 1
+  wait(5s)
+  expect tab.count(css(".lit")) == 1 and tab.count(css(".lit.tenor")) == 1
+}
+
+test "a singer's mouth opens on each pulse, and closes between them" {
+  tab = open_quartet(:bad_apple, 1, Tuning { lead: -2 })
+  set_pipe(tab, "D4", "true")
+  tab.click("Blow")
+  for is_open in [true, false, true] {
+    wait(1s)
+    gape = tab.attribute(css(".lead .mouth"), "ry")?.to_float() else panic("no mouth")
+    expect if is_open { gape > 12.0 } else { gape < 3.0 }
+  }
+}
