@@ -1,10 +1,12 @@
 import icons { Icon }
+import ./corrections { Corrections }
 import ./game
 import ./notebook { Notebook }
 import ./pitch_pipe { PitchPipe }
 import ./playback
 import ./speaker { BrowserSpeaker, Speaker }
 import ./stage { Stage }
+import ./verdict { Verdict }
 
 with Speaker = BrowserSpeaker {}
 
@@ -26,8 +28,11 @@ view Page() {
       </button>
     </header>
     <main>
-      <div class="house"><Stage/></div>
-      <div class="desk"><PitchPipe/><Notebook/></div>
+      <div class="house"><Stage/><Corrections/></div>
+      <div class="desk">
+        if game.has_verdict { <Verdict/> } else { <PitchPipe/> }
+        <Notebook/>
+      </div>
     </main>
   </div>
 }

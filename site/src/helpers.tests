@@ -41,3 +41,8 @@ pub fn drawn_levels(tab: BrowserTab, polygon: Str, height: F64) -> List<F64> {
     -2.0 * (y?.to_float() else panic("a point has two numbers")) / height
   })
 }
+
+pub fn sing(tab: BrowserTab) {
+  tab.click("Sing it!")
+  wait(3s)
+}

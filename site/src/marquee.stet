@@ -16,7 +16,7 @@ pub view Marquee() {
     <rect class="bulbs" x="-22" y="-54" width={width + 44.0} height="102" rx="14" pathLength="60"/>
     if playback.cue is some(:chord) {
       <Banner top="Listen to it churn" bottom="“Aaaaaaaaaaah!”"/>
-    } else if game.last_blown is some(pipe) {
+    } else if game.sign is :blend(pipe) {
       <Blend pipe={pipe}/>
     } else {
       <Banner top="Four barbers hold one enormous chord" bottom="Something in it is sour"/>

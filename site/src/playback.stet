@@ -6,7 +6,7 @@ import ./speaker { Speaker }
 import ./synth { Sound }
 import ./tuning { breath_seconds }
 
-pub type Cue = chord | breath(Pipe) | performance
+pub type Cue = chord | breath(Pipe) | performance | encore
 
 // Test this with `is`. In a page, Stet 56 gets `cue == some(:chord)` wrong.
 pub var cue: Cue? = none
@@ -14,6 +14,9 @@ pub live blown = if @cue is some(:breath(pipe)) { some(pipe) } else { none }
 
 pub var seconds = 0.0
 pub live breath_progress = min(@seconds / F64(breath_seconds), 1.0)
+
+// The singers are still on their way to their corrected notes.
+pub live is_sliding = @cue is some(:performance | :encore) and @seconds < synth.scoop_end
 
 live muted = storage.slot("muted", false)
 pub live is_muted = @muted.value

@@ -87,7 +87,14 @@ pub fn Round.rings(self) -> Bool {
   Singer.all.all(singer => @miss(singer) == 0)
 }
 
-spec fn right_corrections(errors: Tuning) -> Tuning {
+// The same round, as it would have gone with the right answer.
+pub fn Round.perfected(self) -> Round {
+  claim result.rings() and result.show == @show and result.errors == @errors
+
+  Round { ..self, corrections: right_corrections(@errors) }
+}
+
+fn right_corrections(errors: Tuning) -> Tuning {
   Tuning {
     bass: -errors.bass,
     baritone: -errors.baritone,

@@ -1,6 +1,7 @@
 // How the page puts pitches and pulses into words.
 import ./deduction { Clue }
 import ./pulses { Bend, Pipe, harmonic_on, pipe_pitch, singers_on }
+import ./round { Round }
 import ./shows { Show }
 import ./tuning { Singer, hertz }
 
@@ -19,6 +20,14 @@ pub fn frequency(show: Show, pipe: Pipe) -> Text {
 
 pub fn error(steps: Int) -> Text {
   if steps < 0 { "{-steps} flat" } else if steps > 0 { "{steps} sharp" } else { "in tune" }
+}
+
+pub fn mark(steps: Int) -> Text {
+  if steps < 0 { "♭{-steps}" } else if steps > 0 { "♯{steps}" } else { "0" }
+}
+
+pub fn correction(steps: Int) -> Text {
+  if steps < 0 { "down {-steps}" } else if steps > 0 { "up {steps}" } else { "hold it" }
 }
 
 pub fn bend(steps: Bend) -> Text {
@@ -47,6 +56,21 @@ pub fn meaning(show: Show, clue: Clue) -> Text {
   })
 
   "{tally} {noun}. {options.join(" ")}"
+}
+
+pub fn summary(round: Round) -> Text {
+  if round.rings() {
+    return "All four voices lock, and it took you {round.clues.size.with_noun("breath", "breaths")}."
+  }
+
+  still_off = Singer.all.count(singer => round.miss(singer) != 0)
+  "{still_off.with_noun("singer is", "singers are")} off, so the chord won't lock."
+}
+
+pub fn outcome(round: Round, singer: Singer) -> Text {
+  before = "{singer.label} was {error(round.errors.steps(singer))}"
+  if round.corrections.steps(singer) == 0 { return "{before}, and still is." }
+  "{before}, went {correction(round.corrections.steps(singer))}, and is {error(round.miss(singer))}."
 }
 
 // Joins phrases as in "this, that or the other".

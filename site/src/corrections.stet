@@ -1,0 +1,55 @@
+// Where the player marks how far off each singer is. The correction is the opposite of that mark.
+import icons { Icon }
+import ./game
+import ./tuning { Singer, Steps, all_steps }
+import ./words
+
+pub view Corrections() {
+  live is_blank = game.round.corrections.off_count() == 0
+
+  <section class="paper" aria-labelledby="corrections-title">
+    <header><h2 id="corrections-title">"Who's off, and by how much?"</h2></header>
+    <div class="rulers">
+      for singer in Singer.all { <Ruler singer={singer}/> }
+    </div>
+    <footer>
+      <p>
+        if game.has_verdict {
+          "A green ring marks where each singer really was."
+        } else if @is_blank {
+          "Mark a singer as flat (♭) or sharp (♯), and he'll correct for it."
+        } else {
+          "They get one take, and all four have to be right."
+        }
+      </p>
+      <button class="primary" disabled={@is_blank or game.round.is_sung} on.click={game.sing()}>
+        <Icon name={icons.mic_vocal}/>
+        "Sing it!"
+      </button>
+    </footer>
+  </section>
+}
+
+view Ruler(singer: Singer) {
+  <div class="ruler {singer.name}" role="radiogroup" aria-label={singer.label}>
+    <strong>{singer.label}</strong>
+    <div class="marks">
+      for error in all_steps { <Mark singer={singer} error={error}/> }
+    </div>
+    <span class="correction">{words.correction(game.round.corrections.steps(singer))}</span>
+  </div>
+}
+
+view Mark(singer: Singer, error: Steps) {
+  <label class="choice" class.truth={game.has_verdict and game.round.errors.steps(singer) == error}>
+    <input
+      type="radio"
+      name={singer.name}
+      aria-label="{singer.label} is {words.error(error)}"
+      checked={game.round.corrections.steps(singer) == -error}
+      disabled={game.round.is_sung}
+      on.change={game.correct(singer, -error)}
+    />
+    <span aria-hidden="true">{words.mark(error)}</span>
+  </label>
+}

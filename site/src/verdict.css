@@ -1,0 +1,14 @@
+section { outline: none; animation: arrive 0.5s ease-out }
+section.rings { background: linear-gradient(160deg, #ffe9a8, var(--paper) 70%) }
+section.paper h2 { color: var(--red); font-size: 2rem; line-height: 1.1 }
+
+ul { display: grid; gap: 3px; margin: 0; padding: 0; list-style: none }
+li { display: flex; align-items: center; gap: 6px; margin: 0; color: var(--voice); font-weight: 600 }
+
+footer { display: flex; flex-wrap: wrap; gap: 8px; margin-top: 4px }
+
+@keyframes arrive { from { opacity: 0; transform: translateY(10px) } }
+
+@media (prefers-reduced-motion: reduce) {
+  section { animation: none }
+}

@@ -1,0 +1,37 @@
+// How the round ended, and what to do next.
+import icons { Icon }
+import ./game
+import ./tuning { Singer }
+import ./words
+
+pub view Verdict() {
+  live rings = game.round.rings()
+  live next = if @rings { game.round.show.next() } else { none }
+
+  <section class="paper" class.rings={@rings} aria-labelledby="verdict" tabindex="-1" autofocus>
+    <h2 id="verdict">
+      if @rings { "It rings!" } else { "Still sour" }
+    </h2>
+    <p>{words.summary(game.round)}</p>
+    <ul>
+      for singer in Singer.all
+          if game.round.errors.steps(singer) != 0 or game.round.miss(singer) != 0 {
+        <li class={singer.name}>
+          <Icon name={if game.round.miss(singer) == 0 { icons.check } else { icons.x }}/>
+          {words.outcome(game.round, singer)}
+        </li>
+      }
+    </ul>
+    <footer>
+      if @next is some(show) {
+        <button class="primary" on.click={game.start(show)}>"Next show"</button>
+      }
+      <button class.primary={@next is none} on.click={game.start(game.round.show)}>
+        "New quartet"
+      </button>
+      <button on.click={game.encore()}>
+        if @rings { "Encore" } else { "Hear it in tune" }
+      </button>
+    </footer>
+  </section>
+}

@@ -1,0 +1,71 @@
+import test_tabs { css, wait }
+import ./helpers { FakeSpeaker, blow, open_quartet, sing }
+import ./speaker { Speaker }
+import ./tuning { Tuning }
+
+with test_tabs, Speaker = FakeSpeaker {}
+
+test "the right marks make the chord ring, once the singers have slid into place" {
+  tab = open_quartet(:double_trouble, 2, Tuning { lead: 3, tenor: -2 })
+  expect tab.is_disabled("Sing it!")
+  blow(tab, "D4")
+  tab.click("Lead is 3 sharp")
+  tab.click("Tenor is 2 flat")
+  expect tab.texts(css(".correction")) == ["hold it", "hold it", "down 3", "up 2"]
+  tab.click("Sing it!")
+  wait(2s)
+  expect tab.count(css("#verdict")) == 0 and tab.count(css(".truth")) == 0
+  expect tab.is_disabled("Sing it!") and tab.is_disabled("Bass is 1 flat")
+  wait(1s)
+  expect tab.texts(css("#verdict, #verdict + p, #verdict ~ ul li")) == [
+    "It rings!",
+    "All four voices lock, and it took you 1 breath.",
+    "Lead was 3 sharp, went down 3, and is in tune.",
+    "Tenor was 2 flat, went up 2, and is in tune.",
+  ]
+  expect Speaker.play.calls[1].args.sound.tones.all(tone => tone.pitch % 233 == 0)
+}
+
+test "a wrong answer is sung as given, explained, and can then be heard in tune" {
+  tab = open_quartet(:double_trouble, 2, Tuning { lead: 3, tenor: -2 })
+  tab.click("Bass is 1 flat")
+  tab.click("Lead is 3 flat")
+  sing(tab)
+  expect tab.texts(css("#verdict, #verdict + p, #verdict ~ ul li")) == [
+    "Still sour",
+    "3 singers are off, so the chord won't lock.",
+    "Bass was in tune, went up 1, and is 1 sharp.",
+    "Lead was 3 sharp, went up 3, and is 6 sharp.",
+    "Tenor was 2 flat, and still is.",
+  ]
+  expect tab.texts(css(".truth")) == ["0", "0", "♯3", "♭2"] and not tab.is_visible("Next show")
+  expect Speaker.play.calls[0].args.sound.tones.any(tone => tone.pitch == 5 * 233 + 6)
+  tab.click("Hear it in tune")
+  expect Speaker.play.calls[1].args.sound.tones.all(tone => tone.pitch % 233 == 0)
+  expect tab.texts(css("#verdict")) == ["Still sour"]
+}
+
+test "a round can be won muted, or with a speaker that never answers" {
+  for is_muted in [false, true] {
+    tab = open_quartet(:bad_apple, 1, Tuning { lead: -2 })
+    if is_muted { tab.click("Mute") } else { Speaker.play.answer_next(:timed_out) }
+    blow(tab, "D4")
+    expect tab.name_of(css(".entry .strand")) == "2 pulses"
+    tab.click("Lead is 2 flat")
+    if not is_muted { Speaker.play.answer_next(:silent) }
+    sing(tab)
+    expect tab.texts(css("#verdict")) == ["It rings!"]
+  }
+}
+
+test "the next show starts afresh, even while the last chord is ringing" {
+  tab = open_quartet(:bad_apple, 1, Tuning { lead: -2 })
+  blow(tab, "G3", "1 sharp")
+  tab.click("Lead is 2 flat")
+  sing(tab)
+  stops = Speaker.stop.calls.size
+  tab.click("Next show")
+  expect Speaker.stop.calls.size == stops + 1 and tab.count(css(".barber.resting")) == 4
+  expect tab.texts(css(".breaths")) == ["7 breaths left"] and tab.count(css(".entry")) == 0
+  expect tab.is_checked("Lead is in tune") and tab.is_enabled("Blow")
+}
