@@ -1,4 +1,4 @@
-.rulers { display: grid; gap: 6px }
+.rulers { display: grid; gap: 7px }
 
 .ruler { display: grid; grid-template-columns: 4.6rem minmax(0, 1fr) 4.2rem; align-items: center; gap: 8px }
 .ruler strong { color: var(--voice); font: 700 0.9rem var(--font-heading) }
@@ -8,7 +8,7 @@
 .choice:nth-child(6) { background: var(--paper-shade) }
 .choice:has(:checked) { border-color: var(--voice); color: white; background: var(--voice); box-shadow: none }
 .choice:has(:disabled) { opacity: 1 }
-.choice.truth { z-index: 1; box-shadow: 0 0 0 1.5px var(--paper), 0 0 0 4.5px #17a05e }
+.choice.truth { z-index: 1; box-shadow: inset 0 0 0 1.5px var(--paper), 0 0 0 3px #17a05e }
 
 .correction { font-size: 0.85rem; font-weight: 600; text-align: end }
 

@@ -4,6 +4,8 @@ import ./loudness
 import ./playback
 import ./pulses { Pipe, pipe_pitch }
 import ./ribbon
+import ./round { Round }
+import ./slide { Slide }
 import ./sounds
 import ./words
 
@@ -18,10 +20,20 @@ pub view Marquee() {
       <Banner top="Listen to it churn" bottom="“Aaaaaaaaaaah!”"/>
     } else if game.sign is :blend(pipe) {
       <Blend pipe={pipe}/>
+    } else if game.sign is :slide(sung) {
+      <text class="caption" x={width / 2.0} y="-29">
+        {slide_caption(sung, playback.is_sliding)}
+      </text>
+      <g transform="translate(0 9)"><Slide sung={sung} width={width}/></g>
     } else {
       <Banner top="Four barbers hold one enormous chord" bottom="Something in it is sour"/>
     }
   </g>
+}
+
+fn slide_caption(sung: Round, is_sliding: Bool) -> Str {
+  if is_sliding { return "Here it comes…" }
+  if sung.rings() { "Locked and ringing" } else { "Somebody's still off" }
 }
 
 view Banner(top: Str, bottom: Str) {

@@ -13,10 +13,13 @@
 .ringing .glow { opacity: 0.9 }
 .ringing .rays { opacity: 0.25; animation: turn 6s linear infinite }
 
+.confetti { fill: var(--voice-light); transform-box: fill-box; transform-origin: center; animation: fall linear }
+
+@keyframes fall { to { transform: translate(30px, 460px) rotate(900deg) } }
 @keyframes climb { from { transform: translateY(44px) } }
 @keyframes turn { to { transform: rotate(20deg) } }
 @keyframes spread { from { transform: scale(0.2); opacity: 0.9 } }
 
 @media (prefers-reduced-motion: reduce) {
-  .spiral, .ring, .ringing .rays { animation: none }
+  .spiral, .ring, .confetti, .ringing .rays { animation: none }
 }

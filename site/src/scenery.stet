@@ -1,4 +1,5 @@
 // The parts of the stage that don't depend on the game.
+import ./tuning
 
 pub const width = 800
 pub const height = 420
@@ -44,6 +45,21 @@ view Wing() {
   <circle class="brass" cx="34" cy="210" r="10"/>
   <rect class="brass" x="18" y="217" width="32" height="10" rx="3"/>
   <rect class="brass" x="18" y="355" width="32" height="30" rx="3"/>
+}
+
+// The multipliers are only there to scatter the pieces.
+pub view Confetti() {
+  for piece in 0..48 {
+    <g transform="translate({piece * 131 % width} -20)">
+      <rect
+        class="confetti {tuning.Singer.all[piece % 4].name}"
+        width="11"
+        height="6"
+        style.animation-delay="{piece * 379 % 2600}ms"
+        style.animation-duration="{2400 + piece * 211 % 1400}ms"
+      />
+    </g>
+  }
 }
 
 pub view Apron() {

@@ -18,7 +18,11 @@ table place_of(singer: Singer) -> (Int, Int) {
 }
 
 // The lights are on the singers whom the pipe meets, or is about to.
-live lit = singers_on(game.round.show, (playback.blown else game.pipe).note)
+live lit = if game.round.is_sung and playback.blown is none {
+  List<Singer>()
+} else {
+  singers_on(game.round.show, (playback.blown else game.pipe).note)
+}
 
 // They all move with the blend, since a mouth that followed its own throb would give him away.
 live throb = if playback.blown is some(pipe) {
@@ -28,10 +32,13 @@ live throb = if playback.blown is some(pipe) {
   0.0
 }
 
-live mood: Mood = match playback.cue {
-  none => :resting
-  some(:breath(_)) => :humming
-  some(_) => :singing
+live is_ringing = mood_of(:lead) == :beaming
+
+fn mood_of(singer: Singer) -> Mood {
+  if playback.blown is not none { return :humming }
+  if playback.cue is some(:chord) or playback.is_sliding { return :singing }
+  :slide(sung) = game.sign else return :resting
+  if sung.rings() { :beaming } else if sung.miss(singer) == 0 { :wincing } else { :sheepish }
 }
 
 pub view Stage() {
@@ -42,11 +49,12 @@ pub view Stage() {
     aria-label="Four barbers on a stage"
   >
     <barber.Stripes/>
-    <scenery.Backdrop is_ringing={false}/>
+    <scenery.Backdrop is_ringing={@is_ringing}/>
     for singer in Singer.all { <Spotlight singer={singer}/> }
     <Marquee/>
     for singer in Singer.all { <Performer singer={singer}/> }
     <scenery.Apron/>
+    if @is_ringing { <scenery.Confetti/> }
     for singer in Singer.all {
       <text class="name {singer.name}" x={place_of(singer).0} y="409">{singer.label}</text>
     }
@@ -56,7 +64,7 @@ pub view Stage() {
 view Spotlight(singer: Singer) {
   <path
     class="spotlight {singer.name}"
-    class.lit={@lit.has(singer) and @mood is :resting | :humming}
+    class.lit={@lit.has(singer) and mood_of(singer) is :resting | :humming}
     d="M{place_of(singer).0 - 22} 110 h44 l68 280 h-180 Z"
   />
 }
@@ -70,6 +78,6 @@ view Performer(singer: Singer) {
     class.dim={playback.blown is not none and not is_lit}
     transform="translate({x} {y})"
   >
-    <Barber singer={singer} mood={@mood} voice={if is_lit { @throb } else { 0.1 }}/>
+    <Barber singer={singer} mood={mood_of(singer)} voice={if is_lit { @throb } else { 0.1 }}/>
   </g>
 }

@@ -1,5 +1,5 @@
 import test_tabs { css, wait }
-import ./helpers { FakeSpeaker, blow, drawn_levels, open_quartet, set_pipe }
+import ./helpers { FakeSpeaker, blow, drawn_levels, open_quartet, set_pipe, sing }
 import ./listening
 import ./speaker { Speaker }
 import ./tuning { Tuning }
@@ -39,4 +39,21 @@ test "a singer's mouth opens on each pulse, and closes between them" {
     gape = tab.attribute(css(".lead .mouth"), "ry")?.to_float() else panic("no mouth")
     expect if is_open { gape > 12.0 } else { gape < 3.0 }
   }
+}
+
+test "the graph and the faces show who's still off, and then the chord locking" {
+  tab = open_quartet(:double_trouble, 2, Tuning { lead: 3, tenor: -2 })
+  tab.click("Lead is 3 sharp")
+  tab.click("Tenor is 1 flat")
+  sing(tab)
+  expect tab.attribute(css(".pitch.lead"), "points") == "0,-27 98,-27 168,0 560,0"
+  expect tab.attribute(css(".pitch.tenor"), "points") == "0,18 98,18 168,9 560,9"
+  expect tab.count(css(".sheepish.tenor")) == 1 and tab.count(css(".wincing")) == 3
+  expect tab.count(css(".locked, .confetti")) == 0
+
+  tab.click("Hear it in tune")
+  expect tab.count(css(".singing")) == 4 and tab.texts(css(".caption")) == ["Here it comes…"]
+  wait(3s)
+  expect tab.attribute(css(".pitch.tenor"), "points") == "0,18 98,18 168,0 560,0"
+  expect tab.count(css(".beaming")) == 4 and tab.count(css(".locked")) == 1
 }

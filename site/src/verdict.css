@@ -3,7 +3,10 @@ section.rings { background: linear-gradient(160deg, #ffe9a8, var(--paper) 70%) }
 section.paper h2 { color: var(--red); font-size: 2rem; line-height: 1.1 }
 
 ul { display: grid; gap: 3px; margin: 0; padding: 0; list-style: none }
-li { display: flex; align-items: center; gap: 6px; margin: 0; color: var(--voice); font-weight: 600 }
+li { display: flex; align-items: center; gap: 6px; margin: 0 }
+li :global(svg) { flex: none; color: var(--green); stroke-width: 3.5 }
+.missed { font-weight: 600 }
+.missed :global(svg) { color: var(--red) }
 
 footer { display: flex; flex-wrap: wrap; gap: 8px; margin-top: 4px }
 

@@ -16,7 +16,7 @@ pub view Verdict() {
     <ul>
       for singer in Singer.all
           if game.round.errors.steps(singer) != 0 or game.round.miss(singer) != 0 {
-        <li class={singer.name}>
+        <li class.missed={game.round.miss(singer) != 0}>
           <Icon name={if game.round.miss(singer) == 0 { icons.check } else { icons.x }}/>
           {words.outcome(game.round, singer)}
         </li>

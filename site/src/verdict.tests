@@ -33,7 +33,7 @@ test "a wrong answer is sung as given, explained, and can then be heard in tune"
   sing(tab)
   expect tab.texts(css("#verdict, #verdict + p, #verdict ~ ul li")) == [
     "Still sour",
-    "3 singers are off, so the chord won't lock.",
+    "3 singers are off pitch.",
     "Bass was in tune, went up 1, and is 1 sharp.",
     "Lead was 3 sharp, went up 3, and is 6 sharp.",
     "Tenor was 2 flat, and still is.",

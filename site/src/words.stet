@@ -64,7 +64,7 @@ pub fn summary(round: Round) -> Text {
   }
 
   still_off = Singer.all.count(singer => round.miss(singer) != 0)
-  "{still_off.with_noun("singer is", "singers are")} off, so the chord won't lock."
+  "{still_off.with_noun("singer is", "singers are")} off pitch."
 }
 
 pub fn outcome(round: Round, singer: Singer) -> Text {
