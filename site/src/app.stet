@@ -1,4 +1,5 @@
 import icons { Icon }
+import ./briefing { Briefing }
 import ./corrections { Corrections }
 import ./game
 import ./notebook { Notebook }
@@ -30,7 +31,12 @@ view Page() {
     <main>
       <div class="house"><Stage/><Corrections/></div>
       <div class="desk">
-        if game.has_verdict { <Verdict/> } else { <PitchPipe/> }
+        if game.has_verdict {
+          <Verdict/>
+        } else {
+          <Briefing/>
+          <PitchPipe/>
+        }
         <Notebook/>
       </div>
     </main>

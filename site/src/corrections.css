@@ -8,6 +8,8 @@
 .choice:nth-child(6) { background: var(--paper-shade) }
 .choice:has(:checked) { border-color: var(--voice); color: white; background: var(--voice); box-shadow: none }
 .choice:has(:disabled) { opacity: 1 }
+.ruled-out:not(:has(:checked)) { border-color: transparent; color: #a39678; background: none }
+.ruled-out span { text-decoration: line-through 1.5px }
 .choice.truth { z-index: 1; box-shadow: inset 0 0 0 1.5px var(--paper), 0 0 0 3px #17a05e }
 
 .correction { font-size: 0.85rem; font-weight: 600; text-align: end }

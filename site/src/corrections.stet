@@ -1,6 +1,9 @@
 // Where the player marks how far off each singer is. The correction is the opposite of that mark.
 import icons { Icon }
+import ./deduction { could_be }
 import ./game
+import ./hints
+import ./preferences
 import ./tuning { Singer, Steps, all_steps }
 import ./words
 
@@ -8,7 +11,18 @@ pub view Corrections() {
   live is_blank = game.round.corrections.off_count() == 0
 
   <section class="paper" aria-labelledby="corrections-title">
-    <header><h2 id="corrections-title">"Who's off, and by how much?"</h2></header>
+    <header>
+      <h2 id="corrections-title">"Who's off, and by how much?"</h2>
+      <label class="switch">
+        <input
+          type="checkbox"
+          role="switch"
+          checked={preferences.crosses_off}
+          on.change={preferences.set_crosses_off(checked)}
+        />
+        "Cross off what's ruled out"
+      </label>
+    </header>
     <div class="rulers">
       for singer in Singer.all { <Ruler singer={singer}/> }
     </div>
@@ -41,11 +55,18 @@ view Ruler(singer: Singer) {
 }
 
 view Mark(singer: Singer, error: Steps) {
-  <label class="choice" class.truth={game.has_verdict and game.round.errors.steps(singer) == error}>
+  live is_ruled_out = preferences.crosses_off and not could_be(hints.possible, singer, error)
+
+  <label
+    class="choice"
+    class.ruled-out={@is_ruled_out}
+    class.truth={game.has_verdict and game.round.errors.steps(singer) == error}
+  >
     <input
       type="radio"
       name={singer.name}
       aria-label="{singer.label} is {words.error(error)}"
+      aria-description={if @is_ruled_out { "Ruled out" }}
       checked={game.round.corrections.steps(singer) == -error}
       disabled={game.round.is_sung}
       on.change={game.correct(singer, -error)}

@@ -2,7 +2,7 @@
 // singers' real errors, so the page's help can't give away more than the pulses have.
 import ./pulses { Pipe, bends, reading }
 import ./shows { Show }
-import ./tuning { Singer, Steps, Tuning, all_steps }
+import ./tuning { Singer, Steps, Tuning, all_steps, all_tunings }
 
 // One breath, and the pulses that it made.
 pub data Clue { pipe: Pipe, counts: List<Int> }
@@ -14,19 +14,14 @@ pub fn fits(show: Show, errors: Tuning, clues: [Clue]) -> Bool {
 
 // Every way that the quartet could be off, given these clues.
 pub fn possibilities(show: Show, clues: [Clue]) -> List<Tuning> {
-  var found = List<Tuning>()
-  for bass in all_steps {
-    for baritone in all_steps {
-      for lead in all_steps {
-        for tenor in all_steps {
-          errors = Tuning { bass, baritone, lead, tenor }
-          if fits(show, errors, clues) { found.push(errors) }
-        }
-      }
-    }
+  // The real quartet is never ruled out.
+  claim every errors: Tuning {
+    if fits(show, errors, clues) { result.has(errors) }
   }
 
-  found
+  claim every errors in result { fits(show, errors, clues) }
+
+  all_tunings().filter(errors => fits(show, errors, clues))
 }
 
 pub fn could_be(possible: [Tuning], singer: Singer, error: Steps) -> Bool {

@@ -17,6 +17,9 @@ pub var round = first_round()
 pub var pipe = first_pipe(@round.show)
 pub var sign = Sign.welcome
 
+// Whether the latest blow spent a breath, as a replay doesn't.
+pub var is_first_hearing = false
+
 // The verdict is held back until the singers have slid to their new notes.
 pub live has_verdict =
   @round.is_sung and not (playback.cue is some(:performance) and playback.is_sliding)
@@ -46,7 +49,9 @@ pub fn choose_note(note: Int) { @pipe.note = note }
 pub fn bend_pipe(bend: Bend) { @pipe.bend = bend }
 
 pub fn blow(setting: Pipe) {
+  is_new = not @round.has_tried(setting)
   if not @round.blow(setting) { return }
+  @is_first_hearing = is_new
   @sign = :blend(setting)
   playback.play(:breath(setting), sounds.breath(@round.show, @round.errors, setting))
 }

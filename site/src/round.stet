@@ -102,3 +102,13 @@ fn right_corrections(errors: Tuning) -> Tuning {
     tenor: -errors.tenor,
   }
 }
+
+// Help that crosses off marks never crosses off a right one.
+pub proof fn the_truth_stays_possible(round: Round, singer: Singer) {
+  require round.errors.off_count() == round.show.off_count
+  claim deduction.could_be(
+    deduction.possibilities(round.show, round.clues),
+    singer,
+    round.errors.steps(singer),
+  )
+}

@@ -44,6 +44,25 @@ pub fn Tuning.set(edit self, singer: Singer, steps: Steps) {
 
 pub fn Tuning.off_count(self) -> Int { Singer.all.count(singer => @steps(singer) != 0) }
 
+// Counts through the tunings as four digits in base 11, with a digit for each singer.
+pub fn all_tunings() -> List<Tuning> {
+  claim every tuning: Tuning { result.has(tuning) }
+
+  tunings = List.filled_by(11 * 11 * 11 * 11, number => Tuning {
+    bass: number / 1331 % 11 - max_error,
+    baritone: number / 121 % 11 - max_error,
+    lead: number / 11 % 11 - max_error,
+    tenor: number % 11 - max_error,
+  })
+
+  prove every tuning: Tuning { tunings[number_of(tuning)] == tuning }
+  tunings
+}
+
+spec fn number_of(tuning: Tuning) -> Int {
+  1331 * (tuning.bass + 5) + 121 * (tuning.baritone + 5) + 11 * (tuning.lead + 5) + tuning.tenor + 5
+}
+
 pub fn hertz(pitch: Int) -> F64 { F64(pitch) / F64(breath_seconds) }
 
 expect all_steps.size == 2 * max_error + 1

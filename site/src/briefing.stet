@@ -1,0 +1,23 @@
+// What's known about this show's quartet, and a tip on what to do next.
+import icons { Icon }
+import ./advice
+import ./game
+import ./hints
+
+pub view Briefing() {
+  <section class="paper" aria-labelledby="show-title">
+    <header>
+      <h2 id="show-title">{game.round.show.title}</h2>
+      <button
+        class="ghost small"
+        disabled={hints.is_listening or game.round.is_sung}
+        on.click={hints.ask()}
+      >
+        <Icon name={icons.lightbulb}/>
+        "Hint"
+      </button>
+    </header>
+    <p>{advice.briefing(game.round.show)}</p>
+    <p class="tip" class.coaching={game.round.show == :bad_apple} role="status">{hints.tip}</p>
+  </section>
+}

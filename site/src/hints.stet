@@ -1,0 +1,43 @@
+// What the clues so far leave open, for the help that the player can ask for.
+import ./advice
+import ./deduction { best_pipe, possibilities }
+import ./game
+import ./playback
+
+// A breath isn't taken into account until it has been heard to its end.
+live heard = if game.is_first_hearing and playback.blown is not none {
+  game.round.clues[..game.round.clues.size - 1].list()
+} else {
+  game.round.clues
+}
+
+live show = game.round.show
+pub live possible = possibilities(@show, @heard)
+pub live is_listening = @heard.size < game.round.clues.size
+
+var hint: Text? = none
+
+pub live tip =
+  @hint else (if @show == :bad_apple { advice.coaching(@heard, @possible) } else { "" })
+
+// A hint is about one moment in one round.
+task forget_hint {
+  restart on game.round.clues, game.round.errors, @show
+
+  @hint = none
+}
+
+pub fn ask() {
+  pipe = best_pipe(@show, @possible) else {
+    @hint = advice.settled
+    return
+  }
+
+  if game.round.can_blow(pipe) {
+    game.choose_note(pipe.note)
+    game.bend_pipe(pipe.bend)
+    @hint = advice.suggestion(@show, pipe)
+  } else {
+    @hint = advice.out_of_breath
+  }
+}

@@ -1,0 +1,71 @@
+import test_tabs { BrowserTab, css, wait }
+import ./helpers { FakeSpeaker, blow, open_quartet, set_pipe }
+import ./speaker { Speaker }
+import ./tuning { Tuning }
+
+with test_tabs, Speaker = FakeSpeaker {}
+
+fn tip_shown(tab: BrowserTab) -> Text { tab.texts(css(".tip")).join("") }
+
+fn still_open(tab: BrowserTab, singer: Str) -> List<Text> {
+  tab.texts(css(".ruler.{singer} .choice:not(.ruled-out) span"))
+}
+
+test "the first show talks the player through finding the culprit" {
+  tab = open_quartet(:bad_apple, 1, Tuning { lead: -2 })
+  expect tip_shown(tab).starts_with("Pick a singer's note and blow.")
+  blow(tab, "G3", "1 sharp")
+  expect tip_shown(tab).starts_with("A bent pipe throbs even against a singer who's in tune.")
+  blow(tab, "G3")
+  expect tip_shown(tab) == "The Bass is in tune. Try the Baritone, the Lead or the Tenor."
+  blow(tab, "D4")
+  expect tip_shown(tab).starts_with("It's the Lead! But sharp and flat throb alike.")
+  blow(tab, "D4", "1 flat")
+  expect tip_shown(tab) == advice.settled
+}
+
+test "a mark is crossed off only when asked for, and once its breath has been heard" {
+  tab = open_quartet(:double_trouble, 2, Tuning { lead: 3, tenor: -2 })
+  blow(tab, "D4")
+  expect still_open(tab, "lead").size == 11
+  tab.click("Cross off what's ruled out")
+  expect still_open(tab, "lead") == ["♭3", "♯3"]
+  set_pipe(tab, "D4", "1 sharp")
+  tab.click("Blow")
+  wait(3s)
+  expect still_open(tab, "lead") == ["♭3", "♯3"] and tab.is_disabled("Hint")
+  wait(2s)
+  expect still_open(tab, "lead") == ["♯3"]
+  tab.click("Hear again")
+  expect still_open(tab, "lead") == ["♯3"]
+
+  // Only two are off, so finding the second clears the others.
+  blow(tab, "A♭4")
+  expect still_open(tab, "tenor") == ["♭2", "♯2"] and still_open(tab, "bass") == ["0"]
+}
+
+test "following the hints settles the last show" {
+  tab = open_quartet(:last_chord, 7, Tuning { bass: -3, baritone: 1, lead: -2, tenor: 5 })
+  tab.click("Cross off what's ruled out")
+  tab.click("Hint")
+  while tip_shown(tab) != advice.settled {
+    expect tip_shown(tab).starts_with("The pipe is now set to")
+    tab.click("Blow")
+    wait(5s)
+    expect tip_shown(tab) == ""
+    tab.click("Hint")
+  }
+
+  expect tab.texts(css(".ruler .choice:not(.ruled-out) span")) == ["♭3", "♯1", "♭2", "♯5"]
+}
+
+test "a player who has wasted their breaths is told to guess" {
+  tab = open_quartet(:bad_apple, 1, Tuning { lead: -2 })
+  for note in ["G3", "B3"] {
+    for bend in ["1 flat", "true", "1 sharp"] { blow(tab, note, bend) }
+  }
+
+  expect tip_shown(tab) == advice.out_of_breath
+  tab.click("Hint")
+  expect tip_shown(tab) == advice.out_of_breath
+}
