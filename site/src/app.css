@@ -16,7 +16,9 @@ h1 { margin: 0 auto 0 0; font-size: clamp(1.15rem, 3.6vw, 1.9rem); letter-spacin
 /* The word hangs a little below the line that it belongs on. */
 h1 em { display: inline-block; color: var(--gold); transform: translateY(0.14em) rotate(4deg) }
 
-main {
+.show {
+  margin: 0;
+  padding: 0;
   display: grid;
   grid-template-columns: minmax(0, 11fr) minmax(0, 9fr);
   gap: 20px;

@@ -1,10 +1,12 @@
 import icons { Icon }
+import widgets/tabs
 import ./briefing { Briefing }
 import ./corrections { Corrections }
 import ./game
 import ./notebook { Notebook }
 import ./pitch_pipe { PitchPipe }
 import ./playback
+import ./program { Program }
 import ./speaker { BrowserSpeaker, Speaker }
 import ./stage { Stage }
 import ./verdict { Verdict }
@@ -28,17 +30,20 @@ view Page() {
         <Icon name={if playback.is_muted { icons.volume_x } else { icons.volume_2 }}/>
       </button>
     </header>
+    <Program/>
     <main>
-      <div class="house"><Stage/><Corrections/></div>
-      <div class="desk">
-        if game.has_verdict {
-          <Verdict/>
-        } else {
-          <Briefing/>
-          <PitchPipe/>
-        }
-        <Notebook/>
-      </div>
+      <tabs.Panel id="shows" class="show" key={game.round.show}>
+        <div class="house"><Stage/><Corrections/></div>
+        <div class="desk">
+          if game.has_verdict {
+            <Verdict/>
+          } else {
+            <Briefing/>
+            <PitchPipe/>
+          }
+          <Notebook/>
+        </div>
+      </tabs.Panel>
     </main>
   </div>
 }

@@ -1,9 +1,10 @@
 // The round that's being played, and the things that the player can do in it.
 import router
-import ./deal { deal }
+import storage
 import ./playback
 import ./pulses { Bend, Pipe }
 import ./round { Round }
+import ./saved { Evening, Moves }
 import ./shows { Show }
 import ./sounds
 import ./tuning { Singer, Steps }
@@ -13,9 +14,13 @@ const seed_count = 1_000_000
 // What the sign above the stage is showing.
 pub type Sign = welcome | blend(Pipe) | slide(Round)
 
-pub var round = first_round()
+live evening = storage.slot("evening", Evening {}, shows_notice: false)
+pub live fewest_breaths = @evening.value.fewest_breaths
+
+pub var seed = linked_seed() else saved_moves(first_show()).seed
+pub var round = moves_with(first_show(), @seed).replay(first_show())
 pub var pipe = first_pipe(@round.show)
-pub var sign = Sign.welcome
+pub var sign = sign_for(@round)
 
 // Whether the latest blow spent a breath, as a replay doesn't.
 pub var is_first_hearing = false
@@ -25,19 +30,60 @@ pub live has_verdict =
   @round.is_sung and not (playback.cue is some(:performance) and playback.is_sliding)
 
 // An address such as ?show=2&quartet=17 always deals the same quartet.
-fn first_round() -> Round {
-  show = Show.all.first_where(show => router.query("show") == "{show.number()}") else :bad_apple
-  seed = router.query("quartet")?.to_int() else Random.below(seed_count)
-  Round(show, deal(show, seed))
+fn linked_seed() -> Int? { router.query("quartet")?.to_int() }
+
+fn first_show() -> Show {
+  Show.all.first_where(show => router.query("show") == "{show.number()}")
+    else @evening.value.current
+}
+
+fn fresh_moves() -> Moves { Moves { seed: Random.below(seed_count) } }
+
+fn saved_moves(show: Show) -> Moves { @evening.value.rounds.get(show.name) else fresh_moves() }
+
+// Following a link to the quartet that's already being played doesn't give back any breaths.
+fn moves_with(show: Show, wanted_seed: Int) -> Moves {
+  moves = saved_moves(show)
+  if moves.seed == wanted_seed { moves } else { Moves { seed: wanted_seed } }
+}
+
+// Once a link has been followed it's dropped, so that a reload goes to wherever the player has got.
+task leave_link {
+  if router.query("show") is none and linked_seed() is none { return }
+  save()
+  router.replace("?")
+}
+
+fn save() {
+  (latest_seed, latest_round) = (@seed, @round)
+  @evening.change(it => it.record(latest_seed, latest_round))
 }
 
 fn first_pipe(show: Show) -> Pipe { Pipe { note: show.pipe_notes()[0] } }
 
-pub fn start(show: Show) {
+fn sign_for(resumed: Round) -> Sign {
+  if resumed.is_sung { :slide(resumed) } else { :welcome }
+}
+
+pub fn go_to(show: Show) {
+  if show != @round.show { begin(show, saved_moves(show)) }
+}
+
+pub fn new_quartet() { begin(@round.show, fresh_moves()) }
+
+// A round that's under way is taken up again, but one that's over makes room for a new one.
+pub fn play_next(show: Show) {
+  moves = saved_moves(show)
+  begin(show, if moves.is_sung { fresh_moves() } else { moves })
+}
+
+fn begin(show: Show, moves: Moves) {
   playback.stop()
-  @round = Round(show, deal(show, Random.below(seed_count)))
+  @seed = moves.seed
+  @round = moves.replay(show)
   @pipe = first_pipe(show)
-  @sign = :welcome
+  @sign = sign_for(@round)
+  save()
 }
 
 pub fn hear_chord() {
@@ -53,13 +99,18 @@ pub fn blow(setting: Pipe) {
   if not @round.blow(setting) { return }
   @is_first_hearing = is_new
   @sign = :blend(setting)
+  save()
   playback.play(:breath(setting), sounds.breath(@round.show, @round.errors, setting))
 }
 
-pub fn correct(singer: Singer, steps: Steps) { @round.correct(singer, steps) }
+pub fn correct(singer: Singer, steps: Steps) {
+  @round.correct(singer, steps)
+  save()
+}
 
 pub fn sing() {
   @round.sing()
+  save()
   perform(:performance, @round)
 }
 

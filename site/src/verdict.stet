@@ -24,11 +24,9 @@ pub view Verdict() {
     </ul>
     <footer>
       if @next is some(show) {
-        <button class="primary" on.click={game.start(show)}>"Next show"</button>
+        <button class="primary" on.click={game.play_next(show)}>"Next show"</button>
       }
-      <button class.primary={@next is none} on.click={game.start(game.round.show)}>
-        "New quartet"
-      </button>
+      <button class.primary={@next is none} on.click={game.new_quartet()}>"New quartet"</button>
       <button on.click={game.encore()}>
         if @rings { "Encore" } else { "Hear it in tune" }
       </button>

@@ -46,16 +46,15 @@ test "a wrong answer is sung as given, explained, and can then be heard in tune"
 }
 
 test "a round can be won muted, or with a speaker that never answers" {
-  for is_muted in [false, true] {
-    tab = open_quartet(:bad_apple, 1, Tuning { lead: -2 })
-    if is_muted { tab.click("Mute") } else { Speaker.play.answer_next(:timed_out) }
-    blow(tab, "D4")
-    expect tab.name_of(css(".entry .strand")) == "2 pulses"
-    tab.click("Lead is 2 flat")
-    if not is_muted { Speaker.play.answer_next(:silent) }
-    sing(tab)
-    expect tab.texts(css("#verdict")) == ["It rings!"]
-  }
+  is_muted = each(false, true)
+  tab = open_quartet(:bad_apple, 1, Tuning { lead: -2 })
+  if is_muted { tab.click("Mute") } else { Speaker.play.answer_next(:timed_out) }
+  blow(tab, "D4")
+  expect tab.name_of(css(".entry .strand")) == "2 pulses"
+  tab.click("Lead is 2 flat")
+  if not is_muted { Speaker.play.answer_next(:silent) }
+  sing(tab)
+  expect tab.texts(css("#verdict")) == ["It rings!"]
 }
 
 test "the next show starts afresh, even while the last chord is ringing" {

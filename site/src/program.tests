@@ -1,0 +1,67 @@
+import test_tabs { BrowserTab, css, open_blank_tab, open_tab, wait }
+import ./helpers { FakeSpeaker, blow, open_quartet, sing }
+import ./speaker { Speaker }
+import ./tuning { Tuning }
+
+with test_tabs, Speaker = FakeSpeaker {}
+
+fn go_to(tab: BrowserTab, title: Str) { tab.click(css("[role=tab]", showing: title)) }
+
+test "a round is still there after a reload, or a look at another show" {
+  tab = open_quartet(:double_trouble, 2, Tuning { lead: 3, tenor: -2 })
+  blow(tab, "D4", "1 flat")
+  tab.click("Lead is 3 sharp")
+  tab.reload()
+  go_to(tab, "The Last Chord")
+  expect tab.texts(css(".breaths")) == ["5 breaths left"] and tab.is_checked("Lead is in tune")
+  tab.reload()
+  expect tab.texts(css("#show-title")) == ["The Last Chord"]
+  go_to(tab, "Double Trouble")
+  expect tab.name_of(css(".entry .strand")) == "4 pulses" and tab.is_checked("Lead is 3 sharp")
+  tab.visit("/?show=2&quartet=2")
+  expect tab.texts(css(".breaths")) == ["6 breaths left"]
+}
+
+test "leaving in the middle of a breath stops it" {
+  tab = open_tab("/")
+  tab.click("Blow")
+  wait(1s)
+  go_to(tab, "Hide and Seek")
+  expect tab.count(css(".barber.resting")) == 4 and tab.count(css(".entry, .blend")) == 0
+  go_to(tab, "One Bad Apple")
+  expect tab.count(css(".entry")) == 1 and tab.is_enabled("Hint")
+}
+
+test "a show that has rung keeps its record through a new quartet" {
+  tab = open_quartet(:bad_apple, 1, Tuning { lead: -2 })
+  blow(tab, "D4")
+  blow(tab, "D4", "1 flat")
+  tab.click("Lead is 2 flat")
+  expect tab.count(css(".record")) == 0
+  sing(tab)
+  tab.reload()
+  expect tab.texts(css("#verdict")) == ["It rings!"] and tab.count(css(".beaming")) == 4
+  tab.click("New quartet")
+  expect tab.name_of(css(".record")) == "Rung in 2 breaths"
+  expect tab.texts(css(".breaths")) == ["6 breaths left"]
+}
+
+test "two tabs that play different shows keep each other's rounds" {
+  (one, other) = (open_tab("/?show=1"), open_tab("/?show=5"))
+  one.click("Blow")
+  other.click("Blow")
+  expect one.texts(css("#show-title")) == ["One Bad Apple"]
+  go_to(one, "The Last Chord")
+  go_to(other, "One Bad Apple")
+  expect one.texts(css(".breaths")) == ["4 breaths left"]
+  expect other.texts(css(".breaths")) == ["5 breaths left"]
+}
+
+test "a garbled link, garbled storage or full storage doesn't stop the game" {
+  tab = open_blank_tab()
+  tab.store(:local, "evening", "\{not json")
+  tab.set_storage_full(each(false, true))
+  tab.visit("/?show=9&quartet={each("soon", "-99999999999999999")}")
+  tab.click("Blow")
+  expect tab.texts(css(".breaths")) == ["5 breaths left"]
+}
