@@ -3,6 +3,7 @@ import widgets/tabs
 import ./briefing { Briefing }
 import ./corrections { Corrections }
 import ./game
+import ./guide { Guide }
 import ./notebook { Notebook }
 import ./pitch_pipe { PitchPipe }
 import ./playback
@@ -14,12 +15,18 @@ import ./verdict { Verdict }
 with Speaker = BrowserSpeaker {}
 
 view Page() {
+  var is_guide_open = false
+
   <div class="theater light">
     <header>
       <h1>"Who's " <em>"Flat"</em> " in the Quartet"</h1>
       <button class="on-night" on.click={game.hear_chord()}>
         <Icon name={icons.music}/>
         "Hear the chord"
+      </button>
+      <button class="on-night" on.click={@is_guide_open = true}>
+        <Icon name={icons.circle_question_mark}/>
+        "How to play"
       </button>
       <button
         class="on-night icon"
@@ -45,5 +52,6 @@ view Page() {
         </div>
       </tabs.Panel>
     </main>
+    if @is_guide_open { <Guide on.close={@is_guide_open = false}/> }
   </div>
 }

@@ -6,7 +6,7 @@ import ./speaker { Speaker }
 import ./synth { Sound }
 import ./tuning { breath_seconds }
 
-pub type Cue = chord | breath(Pipe) | performance | encore
+pub type Cue = chord | breath(Pipe) | performance | encore | example
 
 // Test this with `is`. In a page, Stet 56 gets `cue == some(:chord)` wrong.
 pub var cue: Cue? = none

@@ -1,0 +1,22 @@
+import test_tabs { css, open_tab, role }
+import ./helpers { FakeSpeaker }
+import ./speaker { Speaker }
+
+with test_tabs, Speaker = FakeSpeaker {}
+
+test "the example shows and sounds its singer's pulses, and costs no breath" {
+  tab = open_tab("/")
+  tab.click("How to play")
+  expect tab.name_of(css(".example .strand")) == "3 pulses"
+  tab.type("The singer's error", "4")
+  expect tab.name_of(css(".example .strand")) == "4 pulses"
+  expect tab.texts(css(".example strong")) == ["4 sharp"]
+  tab.click("Listen")
+  loud = Speaker.play.calls[0].args.sound.tones.filter(tone => tone.level.abs() == 1.0)
+  expect loud.map(tone => tuning.hertz(tone.pitch)) == [294.0, 295.0]
+
+  stops = Speaker.stop.calls.size
+  tab.press("escape")
+  expect tab.count(role(:dialog)) == 0 and Speaker.stop.calls.size == stops + 1
+  expect tab.texts(css(".breaths")) == ["6 breaths left"]
+}
