@@ -1,5 +1,6 @@
 import icons { Icon }
 import widgets/tabs
+import widgets/toasts
 import ./briefing { Briefing }
 import ./corrections { Corrections }
 import ./game
@@ -52,6 +53,7 @@ view Page() {
         </div>
       </tabs.Panel>
     </main>
+    <toasts.ToastList/>
     if @is_guide_open { <Guide on.close={@is_guide_open = false}/> }
   </div>
 }

@@ -1,5 +1,6 @@
 // How the round ended, and what to do next.
 import icons { Icon }
+import ./challenge { Challenge }
 import ./game
 import ./tuning { Singer }
 import ./words
@@ -30,6 +31,7 @@ pub view Verdict() {
       <button on.click={game.encore()}>
         if @rings { "Encore" } else { "Hear it in tune" }
       </button>
+      <Challenge/>
     </footer>
   </section>
 }
