@@ -6,15 +6,26 @@ import ./tuning { Singer, Tuning }
 import ./words
 
 pub table briefing(show: Show) -> Str {
-  :bad_apple      => "One singer is off. He throbs against the pipe once a breath for each step between them."
-  :double_trouble => "Two singers are off. The pipe can't go low enough for the Bass and the Baritone, so catch their overtones, where ×2 doubles an error before the pipe hears it."
-  :hide_and_seek  => "Three singers are off. The Lead's note is also an overtone of the Bass, so there you get two throbs, and nothing says whose is whose."
-  :close_shave    => "All four are off, and the Bass and the Baritone meet only in each other's overtones. Ask which throb could have been tripled, and which doubled."
-  :last_chord     => "All four are off, the pipe is down to two notes, and nobody sings alone. Make every breath count."
+  :bad_apple      => "One singer is off. Each pulse is a step between him and the pipe."
+  :double_trouble => "Two singers are off, and two sing too low for the pipe to reach."
+  :hide_and_seek  => "Three singers are off, and the Lead is hiding in the Bass's overtone."
+  :close_shave    => "All four are off, and the Bass and the Baritone can't be heard apart."
+  :last_chord     => "All four are off, the pipe has only two notes, and nobody sings alone."
+}
+
+pub fn tip(show: Show, clues: [Clue], possible: [Tuning]) -> Text {
+  match show {
+    :bad_apple => coaching(clues, possible)
+    :double_trouble =>
+      "Catch the low voices by their overtones. At ×2, a singer who's 3 flat sounds 6 flat."
+    :hide_and_seek => "Two voices make two throbs, and nothing says whose is whose. Pin down the Bass by himself first."
+    :close_shave => "Ask which throb could have been tripled, and which doubled. A bent pipe adds or takes away one pulse."
+    :last_chord => "Bend the pipe before you start. Against a bent pipe, a doubled error always gives an odd count."
+  }
 }
 
 // Talks the player through the first show, in which one singer is off and each has his own note.
-pub fn coaching(clues: [Clue], possible: [Tuning]) -> Text {
+fn coaching(clues: [Clue], possible: [Tuning]) -> Text {
   latest = clues.last()
     else return "Pick a singer's note and blow. If he's off, you'll see and hear a throb."
   if possible.size == 1 { return settled }

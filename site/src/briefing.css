@@ -1,14 +1,21 @@
 section.paper { gap: 4px; padding-block: 10px 14px; font-size: 0.92rem }
 header button { color: var(--faded) }
 
-section .tip:not(:empty) {
+/* The room that's kept for the tip stops the pipe from moving as the words change. */
+section .tip {
+  display: flex;
+  align-items: center;
+  box-sizing: content-box;
+  min-height: 2lh;
   margin-top: 4px;
   padding: 6px 12px;
   border-radius: 8px;
   color: #123f4a;
   background: #d9ebe6;
+  font-size: 0.875rem;
   font-weight: 600;
 }
 
-/* The room that's kept for the tip stops the pipe from moving as the words change. */
-.coaching { display: flex; align-items: center; box-sizing: content-box; min-height: 2lh }
+@media (max-width: 560px), (min-width: 861px) and (max-width: 1240px) {
+  section .tip { min-height: 3lh }
+}

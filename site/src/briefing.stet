@@ -18,6 +18,6 @@ pub view Briefing() {
       </button>
     </header>
     <p>{advice.briefing(game.round.show)}</p>
-    <p class="tip" class.coaching={game.round.show == :bad_apple} role="status">{hints.tip}</p>
+    <p class="tip" role="status">{hints.tip}</p>
   </section>
 }

@@ -2,7 +2,7 @@
 import router
 import storage
 import ./playback
-import ./pulses { Bend, Pipe }
+import ./pulses { Bend, Pipe, singers_on }
 import ./round { Round }
 import ./saved { Evening, Moves }
 import ./shows { Show }
@@ -91,6 +91,12 @@ pub fn hear_chord() {
 }
 
 pub fn choose_note(note: Int) { @pipe.note = note }
+
+// Moves the pipe up to the next note that meets this singer, or else back to the lowest.
+pub fn aim_at(singer: Singer) {
+  notes = @round.show.pipe_notes().filter(note => singers_on(@round.show, note).has(singer))
+  choose_note(notes.first_where(note => note > @pipe.note) else notes[0])
+}
 
 pub fn bend_pipe(bend: Bend) { @pipe.bend = bend }
 

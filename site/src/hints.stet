@@ -17,8 +17,7 @@ pub live is_listening = @heard.size < game.round.clues.size
 
 var hint: Text? = none
 
-pub live tip =
-  @hint else (if @show == :bad_apple { advice.coaching(@heard, @possible) } else { "" })
+pub live tip = @hint else advice.tip(@show, @heard, @possible)
 
 // A hint is about one moment in one round.
 task forget_hint {

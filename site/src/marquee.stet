@@ -2,7 +2,7 @@
 import ./game
 import ./loudness
 import ./playback
-import ./pulses { Pipe, pipe_pitch }
+import ./pulses { Pipe, pipe_pitch, singers_on }
 import ./ribbon
 import ./round { Round }
 import ./slide { Slide }
@@ -47,10 +47,13 @@ view Blend(pipe: Pipe) {
   live tones = sounds.breath(@show, game.round.errors, pipe).tones
   live levels =
     ribbon.sample(480, moment => loudness.of_blend(@tones, pipe_pitch(@show, pipe), moment))
+  live throbs = singers_on(@show, pipe.note).size
+  live caption = "What you hear at {words.pipe(@show, pipe)}"
+    + (if @throbs > 1 { ": {@throbs} voices at once" } else { "" })
   live is_sounding = playback.blown == some(pipe)
   live heard = if @is_sounding { width * playback.breath_progress } else { width }
 
-  <text class="caption" x={width / 2.0} y="-29">"What you hear at {words.pipe(@show, pipe)}"</text>
+  <text class="caption" x={width / 2.0} y="-29">{@caption}</text>
   <line class="rail" x2={width} y1="9" y2="9"/>
   <svg y="-21" width={@heard} height="60">
     <polygon

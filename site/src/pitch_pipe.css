@@ -15,7 +15,9 @@
   white-space: nowrap;
 }
 
-.mouthpiece { display: grid; grid-template-columns: minmax(0, 1fr) 11rem; gap: 10px }
+.mouthpiece { display: grid; grid-template-columns: auto minmax(0, 1fr) 10.2rem; gap: 10px }
+#bend-title { align-self: center; color: var(--faded); font-size: 0.85rem }
+.mouthpiece .choice { min-height: 46px }
 .mouthpiece small { color: inherit; opacity: 0.8; font-size: 0.7rem; font-weight: 400 }
 
 #blow { height: auto; min-height: 50px; padding-inline: 8px; font-size: 1rem; font-weight: 700 }
@@ -30,7 +32,8 @@
 .breaths i:first-of-type { margin-left: 4px }
 .breaths .spent { border-color: var(--rule); background: none }
 
-@media (max-width: 480px) {
-  .mouthpiece { grid-template-columns: minmax(0, 1fr) }
+@media (max-width: 480px), (min-width: 861px) and (max-width: 1100px) {
+  .mouthpiece { grid-template-columns: auto minmax(0, 1fr) }
+  #blow { grid-column: 1 / -1 }
   .note .voice { padding-inline: 5px; font-size: 0.68rem }
 }

@@ -28,7 +28,8 @@ pub view PitchPipe() {
       }
     </div>
     <div class="mouthpiece">
-      <div class="choices" role="radiogroup" aria-label="Bend">
+      <span id="bend-title">"Bend"</span>
+      <div class="choices" role="radiogroup" aria-labelledby="bend-title">
         for bend in bends {
           <label class="choice">
             <input

@@ -15,5 +15,5 @@
 .spotlight { fill: #fff3c4; opacity: 0; transition: opacity 0.3s }
 .spotlight.lit { opacity: 0.32 }
 
-.performer { transition: filter 0.3s }
+.performer { cursor: pointer; transition: filter 0.3s }
 .dim { filter: brightness(0.62) }

@@ -77,6 +77,7 @@ view Performer(singer: Singer) {
     class="performer"
     class.dim={playback.blown is not none and not is_lit}
     transform="translate({x} {y})"
+    on.click={game.aim_at(singer)}
   >
     <Barber singer={singer} mood={mood_of(singer)} voice={if is_lit { @throb } else { 0.1 }}/>
   </g>

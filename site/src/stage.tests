@@ -9,7 +9,7 @@ with test_tabs, Speaker = FakeSpeaker {}
 test "the sign draws the blend that went to the speaker" {
   tab = open_quartet(:last_chord, 7, Tuning { bass: -3, baritone: 1, lead: -2, tenor: 5 })
   blow(tab, "A4", "1 flat")
-  expect tab.texts(css(".caption")) == ["What you hear at A4, 1 flat"]
+  expect tab.texts(css(".caption")) == ["What you hear at A4, 1 flat: 3 voices at once"]
   sound = Speaker.play.calls[0].args.sound
   samples = sound.samples()
   levels = drawn_levels(tab, ".blend", 56.0)
@@ -28,6 +28,14 @@ test "the lights follow the pipe, but stay put during a breath" {
   expect tab.count(css(".lit:is(.bass, .lead)")) == 2 and tab.count(css(".dim .tenor")) == 1
   wait(5s)
   expect tab.count(css(".lit")) == 1 and tab.count(css(".lit.tenor")) == 1
+}
+
+test "clicking a barber sets the pipe to each of his notes in turn" {
+  tab = open_quartet(:hide_and_seek, 0, Tuning { bass: -5, baritone: 4, tenor: 2 })
+  for (singer, note) in [("tenor", "A4"), ("bass", "F3"), ("bass", "F4"), ("bass", "F3")] {
+    tab.click(css(".{singer} .nose"))
+    expect tab.texts(css(".note:has(:checked) strong")) == [note]
+  }
 }
 
 test "a singer's mouth opens on each pulse, and closes between them" {
