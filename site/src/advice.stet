@@ -20,7 +20,7 @@ pub fn tip(show: Show, clues: [Clue], possible: [Tuning]) -> Text {
       "Catch the low voices by their overtones. At ×2, a singer who's 3 flat sounds 6 flat."
     :hide_and_seek => "Two voices make two throbs, and nothing says whose is whose. Pin down the Bass by himself first."
     :close_shave => "Ask which throb could have been tripled, and which doubled. A bent pipe adds or takes away one pulse."
-    :last_chord => "Bend the pipe before you start. Against a bent pipe, a doubled error always gives an odd count."
+    :last_chord => "A bend helps to sort the voices. Against a bent pipe, a doubled error always gives an odd count."
   }
 }
 

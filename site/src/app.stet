@@ -41,7 +41,7 @@ view Page() {
     <Program/>
     <main>
       <tabs.Panel id="shows" class="show" key={game.round.show}>
-        <div class="house"><Stage/><Corrections/></div>
+        <Stage/>
         <div class="desk">
           if game.has_verdict {
             <Verdict/>
@@ -51,6 +51,7 @@ view Page() {
           }
           <Notebook/>
         </div>
+        <div class="answer"><Corrections/></div>
       </tabs.Panel>
     </main>
     <toasts.ToastList/>

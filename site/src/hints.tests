@@ -52,7 +52,7 @@ test "following the hints settles the last show" {
     expect tip_shown(tab).starts_with("The pipe is now set to")
     tab.click("Blow")
     wait(5s)
-    expect tip_shown(tab).starts_with("Bend the pipe before you start.")
+    expect tip_shown(tab).starts_with("A bend helps to sort the voices.")
     tab.click("Hint")
   }
 

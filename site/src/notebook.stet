@@ -9,6 +9,15 @@ import ./strand { Strand }
 import ./words
 
 pub view Notebook() {
+  // On a small screen, a new breath would otherwise be drawn out of sight.
+  task show_new_breath {
+    run while game.is_first_hearing and playback.blown is not none
+    restart on playback.blown
+
+    await next_draw()
+    Window.scroll_into_view("latest-entry")
+  }
+
   <section class="paper" aria-labelledby="notebook-title">
     <header>
       <h2 id="notebook-title">"Notebook"</h2>
@@ -32,13 +41,15 @@ pub view Notebook() {
       </div>
     } else {
       <ol reversed>
-        for clue in game.round.clues.reversed() key clue.pipe { <Entry clue={clue}/> }
+        for clue in game.round.clues.reversed() key clue.pipe {
+          <Entry clue={clue} is_latest={game.round.clues.last() == clue}/>
+        }
       </ol>
     }
   </section>
 }
 
-view Entry(clue: Clue) {
+view Entry(clue: Clue, is_latest: Bool) {
   var has_asked = false
 
   live show = game.round.show
@@ -47,7 +58,7 @@ view Entry(clue: Clue) {
   live progress = if @is_sounding { playback.breath_progress } else { 1.0 }
   live is_counted = @has_asked or preferences.counts_for_me
 
-  <li class="entry" class.sounding={@is_sounding}>
+  <li id={if is_latest { "latest-entry" }} class="entry" class.sounding={@is_sounding}>
     <div class="heading">
       <strong>{@setting}</strong>
       <Voices show={@show} note={clue.pipe.note}/>

@@ -1,6 +1,7 @@
 #stage {
   display: block;
   width: 100%;
+  scroll-margin: 10px;
   border-radius: 14px;
   box-shadow: 0 0 0 2px #d8a640, 0 12px 30px rgb(0 0 0 / 0.4);
 }
