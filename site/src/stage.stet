@@ -74,6 +74,7 @@ view Performer(singer: Singer) {
   is_lit = @lit.has(singer)
 
   <g
+    role="presentation"
     class="performer"
     class.dim={playback.blown is not none and not is_lit}
     transform="translate({x} {y})"
