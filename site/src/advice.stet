@@ -51,5 +51,5 @@ pub const settled: Text =
 pub const out_of_breath: Text = "You're out of breath, so mark your best guess and sing."
 
 pub fn suggestion(show: Show, pipe: Pipe) -> Text {
-  "The pipe is now set to {words.pipe(show, pipe)}, which should tell you the most."
+  "Try the pipe at {words.pipe(show, pipe)}. That should tell you the most."
 }

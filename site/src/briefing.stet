@@ -7,7 +7,7 @@ import ./hints
 pub view Briefing() {
   <section class="paper" aria-labelledby="show-title">
     <header>
-      <h2 id="show-title">{game.round.show.title}</h2>
+      <h2 id="show-title" tabindex="-1">{game.round.show.title}</h2>
       <button
         class="ghost small"
         disabled={hints.is_listening or game.round.is_sung}

@@ -49,7 +49,7 @@ test "following the hints settles the last show" {
   tab.click("Cross off what's ruled out")
   tab.click("Hint")
   while tip_shown(tab) != advice.settled {
-    expect tip_shown(tab).starts_with("The pipe is now set to")
+    expect tip_shown(tab).starts_with("Try the pipe at")
     tab.click("Blow")
     wait(5s)
     expect tip_shown(tab).starts_with("A bend helps to sort the voices.")

@@ -2,8 +2,12 @@
 import icons { Icon }
 import ./challenge { Challenge }
 import ./game
+import ./shows { Show }
 import ./tuning { Singer }
 import ./words
+
+// The button that was pressed goes with the verdict, and would take the focus with it.
+fn focus_briefing() { Window.focus("show-title") }
 
 pub view Verdict() {
   live rings = game.round.rings()
@@ -14,6 +18,9 @@ pub view Verdict() {
       if @rings { "It rings!" } else { "Still sour" }
     </h2>
     <p>{words.summary(game.round)}</p>
+    if @rings and Show.all.all(show => game.fewest_breaths.has(show.name)) {
+      <p><strong>"You've made all five shows ring. Take a bow!"</strong></p>
+    }
     <ul>
       for singer in Singer.all
           if game.round.errors.steps(singer) != 0 or game.round.miss(singer) != 0 {
@@ -25,9 +32,25 @@ pub view Verdict() {
     </ul>
     <footer>
       if @next is some(show) {
-        <button class="primary" on.click={game.play_next(show)}>"Next show"</button>
+        <button
+          class="primary"
+          on.click={
+            game.play_next(show)
+            focus_briefing()
+          }
+        >
+          "Next show"
+        </button>
       }
-      <button class.primary={@next is none} on.click={game.new_quartet()}>"New quartet"</button>
+      <button
+        class.primary={@next is none}
+        on.click={
+          game.new_quartet()
+          focus_briefing()
+        }
+      >
+        "New quartet"
+      </button>
       <button on.click={game.encore()}>
         if @rings { "Encore" } else { "Hear it in tune" }
       </button>

@@ -1,4 +1,5 @@
-import test_tabs { css, wait }
+import test_tabs { css, open_tab, wait }
+import ./deal { deal }
 import ./helpers { FakeSpeaker, blow, open_quartet, sing }
 import ./speaker { Speaker }
 import ./tuning { Tuning }
@@ -67,4 +68,21 @@ test "the next show starts afresh, even while the last chord is ringing" {
   expect Speaker.stop.calls.size == stops + 1 and tab.count(css(".barber.resting")) == 4
   expect tab.texts(css(".breaths")) == ["7 breaths left"] and tab.count(css(".entry")) == 0
   expect tab.is_checked("Lead is in tune") and tab.is_enabled("Blow")
+  expect tab.is_focused(css("#show-title"))
+}
+
+test "ringing the last of the five shows earns a bow" {
+  tab = open_tab("/")
+  tab.set_frame_rate(4)
+  for show in Show.all {
+    tab.visit("/?show={show.number()}&quartet=3")
+    for singer in Singer.all {
+      tab.click("{singer.label} is {words.error(deal(show, 3).steps(singer))}")
+    }
+
+    sing(tab)
+    is_last = show == :last_chord
+    expect tab.is_visible("You've made all five shows ring. Take a bow!") == is_last
+    expect tab.is_visible("Next show") != is_last
+  }
 }
