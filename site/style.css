@@ -66,9 +66,31 @@ button.on-night:focus-visible { outline-color: var(--gold) }
   line-height: 1.3;
 }
 
-.choice input { position: absolute; inset: 0; width: 100%; height: 100%; margin: 0; opacity: 0; cursor: pointer }
+.choice input {
+  position: absolute;
+  inset: 0;
+  width: 100%;
+  height: 100%;
+  margin: 0;
+  opacity: 0;
+  cursor: pointer;
+}
+
 .choice:has(:enabled):hover { border-color: var(--ink) }
-.choice:has(:checked) { border-color: var(--ink); background: #f8d988; box-shadow: 0 0 0 1px var(--ink) }
+
+.choice:has(:checked) {
+  border-color: var(--ink);
+  background: #f8d988;
+  box-shadow: 0 0 0 1px var(--ink);
+}
+
 .choice:has(:focus-visible) { outline: 2px solid var(--red); outline-offset: 2px }
 
-label.switch { display: flex; align-items: center; gap: 7px; color: var(--faded); font-size: 0.85rem; font-weight: 400 }
+label.switch {
+  display: flex;
+  align-items: center;
+  gap: 7px;
+  color: var(--faded);
+  font-size: 0.85rem;
+  font-weight: 400;
+}

@@ -17,7 +17,15 @@ h1 { margin: 0 auto 0 0; font-size: clamp(1.15rem, 3.6vw, 1.9rem); letter-spacin
 /* The word hangs a little below the line that it belongs on. */
 h1 em { display: inline-block; color: var(--gold); transform: translateY(0.14em) rotate(4deg) }
 
-.show { display: grid; grid-template-columns: minmax(0, 1fr); align-items: start; gap: 14px 20px; margin: 0; padding: 0 }
+.show {
+  display: grid;
+  grid-template-columns: minmax(0, 1fr);
+  align-items: start;
+  gap: 14px 20px;
+  margin: 0;
+  padding: 0;
+}
+
 .desk { display: grid; grid-template-columns: minmax(0, 1fr); gap: 14px }
 
 @media (min-width: 861px) {

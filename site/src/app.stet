@@ -1,4 +1,5 @@
 import icons { Icon }
+import site
 import widgets/tabs
 import widgets/toasts
 import ./briefing { Briefing }
@@ -12,6 +13,8 @@ import ./program { Program }
 import ./speaker { BrowserSpeaker, Speaker }
 import ./stage { Stage }
 import ./verdict { Verdict }
+
+const config = site.Config { base: "./" }
 
 with Speaker = BrowserSpeaker {}
 

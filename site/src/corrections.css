@@ -1,12 +1,25 @@
 .rulers { display: grid; gap: 7px }
 
-.ruler { display: grid; grid-template-columns: 4.6rem minmax(0, 1fr) 4.2rem; align-items: center; gap: 8px }
+.ruler {
+  display: grid;
+  grid-template-columns: 4.6rem minmax(0, 1fr) 4.2rem;
+  align-items: center;
+  gap: 8px;
+}
+
 .ruler strong { color: var(--voice); font: 700 0.9rem var(--font-heading) }
 
 .marks { display: grid; grid-template-columns: repeat(11, minmax(0, 1fr)); gap: 4px }
 .choice { height: 34px; font-size: 0.85rem; white-space: nowrap }
 .choice:nth-child(6) { background: var(--paper-shade) }
-.choice:has(:checked) { border-color: var(--voice); color: white; background: var(--voice); box-shadow: none }
+
+.choice:has(:checked) {
+  border-color: var(--voice);
+  color: white;
+  background: var(--voice);
+  box-shadow: none;
+}
+
 .choice:has(:disabled) { opacity: 1 }
 .ruled-out:not(:has(:checked)) { border-color: transparent; color: #a39678; background: none }
 .ruled-out span { text-decoration: line-through 1.5px }
@@ -16,7 +29,14 @@
 
 footer { display: flex; align-items: center; justify-content: space-between; gap: 12px }
 footer p { color: var(--faded); font-size: 0.85rem }
-footer button { flex: none; min-height: 42px; padding-inline: 22px; font-size: 1rem; font-weight: 700 }
+
+footer button {
+  flex: none;
+  min-height: 42px;
+  padding-inline: 22px;
+  font-size: 1rem;
+  font-weight: 700;
+}
 
 @media (max-width: 560px), (min-width: 861px) and (max-width: 1040px) {
   .ruler { grid-template-columns: 1fr auto; gap: 2px }

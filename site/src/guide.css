@@ -1,4 +1,9 @@
-.guide { width: min(37rem, 100vw - 24px); max-width: none; color: var(--ink); background: var(--paper) }
+.guide {
+  width: min(37rem, 100vw - 24px);
+  max-width: none;
+  color: var(--ink);
+  background: var(--paper);
+}
 
 h2 { font: 700 1.5rem var(--font-heading) }
 ol { display: grid; gap: 6px; padding-left: 1.3em }

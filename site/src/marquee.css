@@ -1,5 +1,12 @@
 .sign { fill: #0d1c23; stroke: #8a6420; stroke-width: 9 }
-.bulbs { fill: none; stroke: #ffe9a8; stroke-width: 5; stroke-linecap: round; stroke-dasharray: 0 1 }
+
+.bulbs {
+  fill: none;
+  stroke: #ffe9a8;
+  stroke-width: 5;
+  stroke-linecap: round;
+  stroke-dasharray: 0 1;
+}
 
 text { text-anchor: middle; font-family: var(--font-heading) }
 .caption { fill: #c9d9d9; font-size: 15px }

@@ -3,7 +3,14 @@
 
 ol { display: grid; margin: 0; padding: 0; list-style: none }
 
-.entry { display: grid; gap: 3px; margin: 0 -8px; padding: 4px 8px 8px; border-top: 1px solid var(--rule) }
+.entry {
+  display: grid;
+  gap: 3px;
+  margin: 0 -8px;
+  padding: 4px 8px 8px;
+  border-top: 1px solid var(--rule);
+}
+
 .entry { scroll-margin: 16px }
 .sounding { background: #fdeab8 }
 
@@ -17,5 +24,10 @@ ol { display: grid; margin: 0; padding: 0; list-style: none }
 @media (max-width: 480px), (min-width: 861px) and (max-width: 1140px) {
   .heading { flex-wrap: wrap }
   .heading:has(:global(.voice + .voice)) strong { margin-right: auto }
-  .heading:has(:global(.voice + .voice)) :global(.voices) { order: 1; flex-basis: 100%; margin-bottom: 3px }
+
+  .heading:has(:global(.voice + .voice)) :global(.voices) {
+    order: 1;
+    flex-basis: 100%;
+    margin-bottom: 3px;
+  }
 }

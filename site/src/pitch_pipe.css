@@ -28,7 +28,15 @@
 .blown { filter: drop-shadow(0 0 6px #fff1c9) }
 
 .breaths { display: flex; align-items: center; gap: 4px; color: var(--faded); font-size: 0.85rem }
-.breaths i { width: 11px; height: 11px; border: 2px solid #2c7a8c; border-radius: 50%; background: #2c7a8c }
+
+.breaths i {
+  width: 11px;
+  height: 11px;
+  border: 2px solid #2c7a8c;
+  border-radius: 50%;
+  background: #2c7a8c;
+}
+
 .breaths i:first-of-type { margin-left: 4px }
 .breaths .spent { border-color: var(--rule); background: none }
 

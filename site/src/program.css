@@ -1,4 +1,11 @@
-.program { display: grid; grid-template-columns: repeat(5, minmax(0, 1fr)); gap: 8px; border: 0; box-shadow: none; overflow: visible }
+.program {
+  display: grid;
+  grid-template-columns: repeat(5, minmax(0, 1fr));
+  gap: 8px;
+  border: 0;
+  box-shadow: none;
+  overflow: visible;
+}
 
 .program :global([role=tab]) {
   display: flex;
@@ -17,10 +24,25 @@
 
 .program :global([role=tab]:hover) { background: rgb(255 255 255 / 0.1) }
 .program :global([role=tab]:focus-visible) { outline: 2px solid white; outline-offset: 2px }
-.program :global([role=tab][aria-selected=true]) { border-color: var(--gold); color: var(--ink); background: var(--gold) }
+
+.program :global([role=tab][aria-selected=true]) {
+  border-color: var(--gold);
+  color: var(--ink);
+  background: var(--gold);
+}
 
 .number { font-weight: 700 }
-.record { display: flex; align-items: center; gap: 2px; padding: 1px 7px; border-radius: 99px; color: white; background: var(--green); font: 600 0.75rem var(--font-sans) }
+
+.record {
+  display: flex;
+  align-items: center;
+  gap: 2px;
+  padding: 1px 7px;
+  border-radius: 99px;
+  color: white;
+  background: var(--green);
+  font: 600 0.75rem var(--font-sans);
+}
 
 @media (max-width: 1040px) {
   .title { position: absolute; width: 1px; height: 1px; overflow: hidden; clip-path: inset(50%) }

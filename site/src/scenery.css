@@ -9,11 +9,24 @@
 
 .glow { fill: #f0a92f; opacity: 0; transition: opacity 1.2s }
 .rays { fill: white; opacity: 0.05; transition: opacity 1.2s }
-.ring { fill: none; stroke: #fff6d8; stroke-width: 10; opacity: 0; animation: spread 2.4s ease-out 3 }
+
+.ring {
+  fill: none;
+  stroke: #fff6d8;
+  stroke-width: 10;
+  opacity: 0;
+  animation: spread 2.4s ease-out 3;
+}
+
 .ringing .glow { opacity: 0.9 }
 .ringing .rays { opacity: 0.25; animation: turn 6s linear infinite }
 
-.confetti { fill: var(--voice-light); transform-box: fill-box; transform-origin: center; animation: fall linear }
+.confetti {
+  fill: var(--voice-light);
+  transform-box: fill-box;
+  transform-origin: center;
+  animation: fall linear;
+}
 
 @keyframes fall { to { transform: translate(30px, 460px) rotate(900deg) } }
 @keyframes climb { from { transform: translateY(44px) } }

@@ -9,6 +9,7 @@ pub const scoop_start = 1.4
 pub const scoop_end = 2.4
 
 const headroom = 0.8
+const quick_fade_seconds = 0.06
 
 // The tone begins `scoop` steps away from `pitch`. A negative level turns its wave upside down.
 pub data Tone { pitch: Int, level: F64, scoop: Int = 0 }
@@ -16,7 +17,7 @@ pub data Tone { pitch: Int, level: F64, scoop: Int = 0 }
 pub data Sound {
   tones: List<Tone>,
   seconds: Int = breath_seconds,
-  fade_seconds: F64 = 0.06,
+  fade_seconds: F64 = quick_fade_seconds,
   has_echo: Bool = false,
 }
 
@@ -42,7 +43,7 @@ fn Sound.wave(self, time: F64) -> F64 {
 
 // A sound that started or stopped at full volume would click.
 fn Sound.fade(self, time: F64) -> F64 {
-  min(time / 0.06, (F64(@seconds) - time) / @fade_seconds).clamp(0.0, 1.0)
+  min(time / quick_fade_seconds, (F64(@seconds) - time) / @fade_seconds).clamp(0.0, 1.0)
 }
 
 // How many seconds' worth of a full scoop are still to come. Counting back from the end leaves all
