@@ -94,3 +94,5 @@ label.switch {
   font-size: 0.85rem;
   font-weight: 400;
 }
+
+.toast { color: var(--ink) }
