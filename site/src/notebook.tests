@@ -59,6 +59,7 @@ test "the counting is left to the player until they ask" {
   expect tab.count(css(".entry text")) == 0 and tab.count(css(".meaning")) == 0
   tab.click("Check my count of D4, true")
   expect tab.texts(css(".entry text")) == ["1", "2"]
+  expect tab.attribute(css(".entry text", text: "2"), "x") == "300"
   tab.click("Count for me")
   expect tab.texts(css(".meaning"))
     == ["2 pulses. Lead is 2 flat or 2 sharp.", "1 pulse. Lead is 2 flat or in tune."]
@@ -75,6 +76,7 @@ test "a strand is drawn as it's heard, and is finished if another breath cuts it
   expect heard_width(tab, ".entry:last-child") == 400.0
   tab.click("Replay G3, true")
   expect heard_width(tab, ".entry:last-child") == 0.0
+  expect Speaker.play.calls[2].args.sound == Speaker.play.calls[0].args.sound
   expect tab.texts(css(".breaths")) == ["4 breaths left"]
 }
 

@@ -1,5 +1,6 @@
 import test_tabs { css, open_tab, wait }
-import ./helpers { FakeSpeaker }
+import ./helpers { FakeSpeaker, open_quartet }
+import ./tuning { Tuning, hertz }
 
 with test_tabs, Speaker = FakeSpeaker {}
 
@@ -11,6 +12,14 @@ test "the barbers sing for as long as the chord sounds" {
   expect tab.count(css(".barber.singing")) == 4
   wait(200ms)
   expect tab.count(css(".barber.resting")) == 4
+}
+
+test "the chord has the singers' errors in it, whatever has been marked" {
+  tab = open_quartet(:bad_apple, 1, Tuning { lead: -2 })
+  tab.click("Lead is 2 flat")
+  tab.click("Hear the chord")
+  pitches = Speaker.play.calls[0].args.sound.tones.map(tone => hertz(tone.pitch))
+  expect pitches.filter(pitch => pitch < 350.0) == [196.0, 245.0, 293.5, 343.0]
 }
 
 test "the picture waits for a speaker that's slow to start" {

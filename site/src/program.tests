@@ -46,6 +46,17 @@ test "a show that has rung keeps its record through a new quartet" {
   expect tab.texts(css(".breaths")) == ["6 breaths left"]
 }
 
+test "Next show deals a new quartet if that show's last round is over" {
+  tab = open_quartet(:double_trouble, 2, Tuning { lead: 3, tenor: -2 })
+  tab.click("Bass is 1 flat")
+  sing(tab)
+  tab.visit("/?show=1&quartet=1")
+  tab.click("Lead is 2 flat")
+  sing(tab)
+  tab.click("Next show")
+  expect tab.texts(css("#show-title")) == ["Double Trouble"] and tab.is_checked("Bass is in tune")
+}
+
 test "two tabs that play different shows keep each other's rounds" {
   (one, other) = (open_tab("/?show=1"), open_tab("/?show=5"))
   one.click("Blow")

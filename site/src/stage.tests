@@ -9,6 +9,7 @@ with test_tabs, Speaker = FakeSpeaker {}
 test "the sign draws the blend that went to the speaker" {
   tab = open_quartet(:last_chord, 7, Tuning { bass: -3, baritone: 1, lead: -2, tenor: 5 })
   blow(tab, "A4", "1 flat")
+  set_pipe(tab, "D4", "true")
   expect tab.texts(css(".caption")) == ["What you hear at A4, 1 flat: 3 voices at once"]
   sound = Speaker.play.calls[0].args.sound
   samples = sound.samples()
