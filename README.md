@@ -20,7 +20,7 @@ There are five shows, from one sour singer to four who can only be heard togethe
 
 ## The rules that it keeps
 
-A tuning step is a quarter of a hertz, and a breath is four seconds. Every pitch is a whole number of steps, so a breath always holds a whole number of pulses.
+A tuning step is a quarter of a hertz, and a breath is four seconds. Every pitch is a whole number of steps, so a breath always holds a whole number of pulses. The proofs are about calls that return, and don't rule out a panic.
 
 **Each singer's error is a fixed whole number of steps.** Proved: it's from 5 flat to 5 sharp, and blowing, correcting and singing leave it as it was. Every clue in a round stays true of those errors, and a round never has more clues than breaths.
 
