@@ -1,0 +1,120 @@
+"""Opens the built page in Chromium, for the tests that have to see what a page test can't."""
+
+import functools
+import http.server
+import json
+import os
+import pathlib
+import shutil
+import subprocess
+import tempfile
+import threading
+import unittest
+
+RIG = pathlib.Path(__file__).with_name("rig.js").read_text()
+
+
+class QuietFiles(http.server.SimpleHTTPRequestHandler):
+    def log_message(self, *_):
+        pass
+
+
+class Chromium:
+    """Speaks the DevTools protocol through a pipe. Chromium quits if that pipe closes."""
+
+    def __init__(self, profile):
+        program = os.environ.get("CHROME_PATH") or next(
+            filter(None, map(shutil.which, ["chromium", "chromium-browser", "google-chrome"])), None
+        )
+        assert program, "these tests need Chromium on the PATH"
+        flags = ["--headless", "--remote-debugging-pipe", f"--user-data-dir={profile}"]
+        flags += ["--disable-background-networking", "--disable-component-update"]
+        if os.environ.get("STET_NO_BROWSER_SANDBOX") == "1":
+            flags.append("--no-sandbox")
+
+        # It reads its commands from descriptor 3, and answers on 4.
+        self.process = subprocess.Popen(
+            ["sh", "-c", 'exec "$@" 3<&0 4>&1 </dev/null >/dev/null 2>&1', "sh", program, *flags],
+            stdin=subprocess.PIPE,
+            stdout=subprocess.PIPE,
+        )
+        self.unread = b""
+        self.events = []
+
+    def receive(self):
+        while b"\0" not in self.unread:
+            more = self.process.stdout.read1(1 << 20)
+            assert more, "Chromium has quit"
+            self.unread += more
+        message, self.unread = self.unread.split(b"\0", 1)
+        return json.loads(message)
+
+    def call(self, method, session=None, **params):
+        command = {"id": 1, "method": method, "params": params}
+        if session:
+            command["sessionId"] = session
+        self.process.stdin.write(json.dumps(command).encode() + b"\0")
+        self.process.stdin.flush()
+        while "id" not in (message := self.receive()):
+            self.events.append(message)
+        assert "error" not in message, message
+        return message["result"]
+
+    def close(self):
+        self.call("Browser.close")
+        self.process.communicate(timeout=60)
+
+
+class Tab:
+    """A tab with storage of its own. Any method that isn't here is one of rig.js's."""
+
+    def __init__(self, chromium, site):
+        self.site, self.chromium = site, chromium
+        self.storage = chromium.call("Target.createBrowserContext")
+        target = chromium.call("Target.createTarget", url="about:blank", **self.storage)
+        self.session = chromium.call("Target.attachToTarget", flatten=True, **target)["sessionId"]
+        chromium.call("Page.enable", self.session)
+        chromium.call("Page.addScriptToEvaluateOnNewDocument", self.session, source=RIG)
+
+    def visit(self, address):
+        chromium = self.chromium
+        chromium.events.clear()
+        chromium.call("Page.navigate", self.session, url=self.site + address)
+        while not any(event["method"] == "Page.loadEventFired" for event in chromium.events):
+            chromium.events.append(chromium.receive())
+        self.ready()
+
+    def run(self, code):
+        answer = self.chromium.call(
+            "Runtime.evaluate", self.session, expression=code, awaitPromise=True, returnByValue=True
+        )
+        assert "exceptionDetails" not in answer, answer["result"].get("description")
+        return answer["result"].get("value")
+
+    def __getattr__(self, name):
+        return lambda *arguments: self.run(f"rig.{name}(...{json.dumps(arguments)})")
+
+    def set_pipe(self, note, bend):
+        self.click(note, "label:has([name=note])")
+        self.click(bend, "label:has([name=bend])")
+
+    def close(self):
+        self.chromium.call("Target.disposeBrowserContext", **self.storage)
+
+
+class PageTest(unittest.TestCase):
+    @classmethod
+    def setUpClass(cls):
+        files = functools.partial(QuietFiles, directory=os.environ["SITE"])
+        cls.server = http.server.ThreadingHTTPServer(("127.0.0.1", 0), files)
+        threading.Thread(target=cls.server.serve_forever, daemon=True).start()
+        profile = tempfile.mkdtemp()
+        cls.addClassCleanup(shutil.rmtree, profile, ignore_errors=True)
+        cls.chromium = Chromium(profile)
+        cls.addClassCleanup(cls.chromium.close)
+
+    def open_quartet(self, show, seed):
+        tab = Tab(self.chromium, f"http://127.0.0.1:{self.server.server_port}")
+        self.addCleanup(tab.close)
+        tab.visit(f"/?show={show}&quartet={seed}")
+        return tab

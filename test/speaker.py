@@ -1,0 +1,145 @@
+#!/usr/bin/env -S python3 -B
+"""Records what comes out of Web Audio, and compares it with the page and with worked-out pitches.
+
+One Bad Apple's true chord is 196, 245, 294 and 343 Hz. In its quartet 1 the Lead is two steps flat,
+at 293.5 Hz.
+"""
+
+import cmath
+import math
+import unittest
+
+from chromium import PageTest
+
+RATE = 48000
+SILENCE = 0.001
+
+
+def amplitude(samples, hertz, start, end):
+    part = samples[round(start * RATE) : round(end * RATE)]
+    total = sum(
+        sample
+        * (1 - math.cos(math.tau * index / len(part)))
+        * cmath.rect(1, math.tau * hertz * index / RATE)
+        for index, sample in enumerate(part)
+    )
+    return 2 * abs(total) / len(part)
+
+
+def peak(samples, start=0, end=12):
+    return max(map(abs, samples[round(start * RATE) : round(end * RATE)]))
+
+
+class Speaker(PageTest):
+    def setUp(self):
+        self.tab = self.open_quartet(1, 1)
+
+    def assert_sounds(self, samples, hertz, start, end):
+        """The pitch is there, and is stronger than those that are one step to either side."""
+        flat, true, sharp = (amplitude(samples, hertz + step / 4, start, end) for step in (-1, 0, 1))
+        self.assertGreater(true, max(0.02, 1.3 * flat, 1.3 * sharp), f"at {hertz} Hz")
+
+    def test_a_breath_sounds_the_pipe_and_the_singer_for_four_seconds(self):
+        self.tab.set_pipe("D4", "1 sharp")
+        self.tab.click("Blow")
+        samples = self.tab.recording()
+        self.assert_sounds(samples, 294.25, 0, 4)
+        self.assert_sounds(samples, 293.5, 0, 4)
+        self.assertGreater(peak(samples, 3.8, 4), 0.05)
+        self.assertLess(peak(samples, 4.01), SILENCE)
+
+    def test_the_beads_are_drawn_as_they_reach_the_ear(self):
+        latency = 0.2
+        self.tab.setDevice({"latency": latency})
+        self.tab.set_pipe("D4", "1 sharp")
+        self.tab.click("Blow")
+        self.tab.wait(1 + latency)
+        self.assertAlmostEqual(float(self.tab.attribute(".entry .heard", "width")), 400 / 4)
+
+        points = self.tab.attribute(".entry polygon", "points").split()
+        top = [tuple(map(float, point.split(","))) for point in points[: len(points) // 2]]
+        samples = self.tab.recording()
+        loudest = amplitude(samples, 294, 1.97, 2.03)
+        self.assertGreater(loudest, 0.3)
+        for x, y in top[2:-2]:
+            heard = amplitude(samples, 294, x / 100 - 0.03, x / 100 + 0.03)
+            self.assertAlmostEqual(heard / loudest, -y / 13, delta=0.03, msg=f"at x = {x}")
+
+    def test_the_finale_locks_and_echoes_without_clipping(self):
+        self.tab.click("Lead is 2 flat")
+        self.tab.click("Sing it!")
+        samples = self.tab.recording()
+        for hertz in [196, 245, 294, 343]:
+            self.assert_sounds(samples, hertz, 3, 7)
+        self.assertLess(peak(samples), 1)
+        self.assertGreater(peak(samples, 8.01), SILENCE)
+        self.assertLess(peak(samples, 9.6), SILENCE)
+
+    def test_mute_silences_the_page_until_it_is_pressed_again(self):
+        self.tab.click("Hear the chord")
+        self.tab.wait(1)
+        self.tab.click("Mute")
+        self.tab.wait(1)
+        self.tab.click("Blow")
+        self.tab.wait(1)
+        self.tab.click("Mute")
+        self.tab.click("Hear the chord")
+        samples = self.tab.recording()
+        self.assertGreater(peak(samples, 0.9, 1), 0.1)
+        self.assertLess(peak(samples, 1.2, 3), SILENCE)
+        for hertz in [196, 245, 293.5, 343]:
+            self.assert_sounds(samples, hertz, 3, 7)
+
+    def test_mute_stops_the_finale_and_its_echo_dies_away(self):
+        self.tab.click("Lead is 2 flat")
+        self.tab.click("Sing it!")
+        self.tab.wait(1)
+        self.tab.click("Mute")
+        samples = self.tab.recording()
+        self.assertGreater(peak(samples, 0.9, 1), 0.1)
+        self.assertLess(peak(samples, 2.2), SILENCE)
+
+    def test_a_new_breath_cuts_off_the_last_and_leaving_the_show_cuts_off_that(self):
+        self.tab.click("Blow")
+        self.tab.wait(1)
+        self.tab.set_pipe("F4", "true")
+        self.tab.click("Blow")
+        self.tab.wait(1)
+        self.tab.click("2Double Trouble")
+        samples = self.tab.recording()
+        self.assertGreater(amplitude(samples, 196, 0.2, 1), 4 * amplitude(samples, 343, 0.2, 1))
+        self.assertGreater(amplitude(samples, 343, 1.2, 2), 4 * amplitude(samples, 196, 1.2, 2))
+        self.assertLess(peak(samples, 2.2), SILENCE)
+
+    def test_only_the_latest_sound_plays_once_a_slow_speaker_wakes(self):
+        self.tab.setDevice({"wakeMs": 400})
+        self.tab.click("Blow")
+        self.tab.set_pipe("F4", "true")
+        self.tab.click("Blow")
+        self.tab.wait(1)
+        samples = self.tab.recording()
+        self.assertGreater(amplitude(samples, 343, 1, 2), 4 * amplitude(samples, 196, 1, 2))
+
+    def test_mute_stops_a_sound_that_is_waiting_for_the_speaker(self):
+        self.tab.setDevice({"wakeMs": 400})
+        self.tab.click("Blow")
+        self.tab.click("Mute")
+        self.tab.wait(1)
+        self.assertLess(peak(self.tab.recording(), 0.2), SILENCE)
+
+    def test_a_speaker_that_wakes_too_late_does_not_play_behind_the_picture(self):
+        self.tab.setDevice({"wakeMs": 2000})
+        self.tab.click("Blow")
+        self.tab.wait(3)
+        self.assertAlmostEqual(float(self.tab.attribute(".entry .heard", "width")), 400 / 2)
+        self.assertLess(peak(self.tab.recording()), SILENCE)
+
+    def test_a_round_can_be_won_in_a_browser_with_no_web_audio(self):
+        self.tab.run("delete window.AudioContext")
+        self.tab.click("Lead is 2 flat")
+        self.tab.click("Sing it!")
+        self.tab.wait(3)
+        self.assertEqual(self.tab.texts("#verdict"), ["It rings!"])
+
+
+unittest.main()
