@@ -8,7 +8,6 @@ window.rig = (() => {
   let now = 0;
   let lastId = 0;
   const timers = new Map();
-  const realTimeout = setTimeout.bind(window);
   const schedule = (run, ms) => (timers.set(++lastId, { run, due: now + ms }), lastId);
   performance.now = () => now;
   window.setTimeout = (run, ms = 0) => schedule(run, ms);
@@ -19,7 +18,7 @@ window.rig = (() => {
     for (const [id, { run, due }] of [...timers]) {
       if (due <= now && timers.delete(id)) run();
     }
-    await new Promise((done) => realTimeout(done));
+    await scheduler.postTask(() => {}); // The page draws before this is through.
   }
 
   // This is Chromium's own Web Audio, with a recording in place of a loudspeaker. As in the strictest
@@ -49,7 +48,9 @@ window.rig = (() => {
     }
 
     async playFrame() {
-      const paused = this.suspend(this.currentTime + frameMs / 1000 - 1 / sampleRate);
+      const end = Math.round((this.currentTime + frameMs / 1000) * sampleRate);
+      if (end >= this.length) return; // The recording is full.
+      const paused = this.suspend((end - 1) / sampleRate);
       this.playOn();
       await paused;
     }
@@ -85,7 +86,16 @@ window.rig = (() => {
       await runDueTimers();
     },
 
-    // All that the left loudspeaker has played since it woke, and what it would go on to play.
+    // Every element and attribute, with the state that markup doesn't show.
+    snapshot: () =>
+      [
+        document.documentElement.outerHTML.replaceAll("><", ">\n<"),
+        `checked: ${all("input").map((input) => input.checked)}`,
+        `focus: ${all("*").indexOf(document.activeElement)}`,
+        `address: ${location.href}`,
+      ].join("\n"),
+
+    // The left loudspeaker's first seconds since it woke, including what it has yet to play.
     async recording() {
       if (!audio?.isAwake) return Array(recordedSeconds * sampleRate).fill(0);
       return Array.from((await audio.playOn()).getChannelData(0));

@@ -115,7 +115,11 @@ view Eyes(mood: Mood) {
 view Mouth(mood: Mood, voice: F64) {
   match mood {
     :resting => <path class="line" d="M-9 30 q9 7 18 0"/>
-    :humming => <ellipse class="mouth" cy="30" rx={4.0 + 5.0 * voice} ry={2.0 + 11.0 * voice}/>
+    :humming => {
+      // The last digits of a blend depend on the order of its voices, so they're left out.
+      (width, height) = ((4.0 + 5.0 * voice).to_fixed(2), (2.0 + 11.0 * voice).to_fixed(2))
+      <ellipse class="mouth" cy="30" rx={width} ry={height}/>
+    }
     :singing | :beaming => {
       <ellipse class="mouth" cy="30" rx="13" ry="16"/>
       <ellipse class="tongue" cy="40" rx="8" ry="5"/>

@@ -1,8 +1,8 @@
-import test_tabs { css, wait }
+import test_tabs { BrowserTab, css, wait }
 import ./helpers { FakeSpeaker, blow, drawn_levels, open_quartet, set_pipe, sing }
 import ./listening
 import ./speaker { Speaker }
-import ./tuning { Tuning }
+import ./tuning { Singer, Tuning }
 
 with test_tabs, Speaker = FakeSpeaker {}
 
@@ -48,6 +48,28 @@ test "a singer's mouth opens on each pulse, and closes between them" {
     gape = tab.attribute(css(".lead .mouth"), "ry")?.to_float() else panic("no mouth")
     expect if is_open { gape > 12.0 } else { gape < 3.0 }
   }
+}
+
+test "singers who share a note move as one, with the blend, and the others keep still" {
+  tab = open_quartet(:last_chord, 7, Tuning { bass: -3, baritone: 1, lead: -2, tenor: 5 })
+  set_pipe(tab, "A4", "1 flat")
+  tab.click("Blow")
+  sound = Speaker.play.calls[0].args.sound
+  samples = sound.samples()
+  for _ in 0..10 {
+    wait(350ms)
+    progress = number(tab, ".entry > svg:nth-of-type(1) .heard", "width") / 400.0
+    heard = listening.loudness(sound, samples, 440.75, progress)
+    [bass, baritone, lead, tenor] = Singer.all.map(
+      singer => number(tab, ".{singer.name} .mouth", "ry")
+    ) else panic("there are four singers")
+    expect bass == baritone == tenor and lead == 3.1
+    expect ((bass - 2.0) / 11.0).is_near(heard, 0.03)
+  }
+}
+
+fn number(tab: BrowserTab, selector: Str, attribute: Str) -> F64 {
+  tab.attribute(css(selector), attribute)?.to_float() else panic("{selector} has no {attribute}")
 }
 
 test "the graph and the faces show who's still off, and then the chord locking" {
