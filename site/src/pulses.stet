@@ -2,6 +2,8 @@
 import ./shows { Show }
 import ./tuning { Singer, Steps, Tuning }
 
+part proofs/pulses
+
 // This is four pulses a second, which a person can still count.
 pub const max_pulses = 16
 
@@ -42,11 +44,42 @@ pub fn pulses(show: Show, singer: Singer, error: Int, pipe: Pipe) -> Int? {
 // All that a breath tells the listener: the pulses of each throb, slowest first. It doesn't say
 // which singer makes which.
 pub fn reading(show: Show, errors: Tuning, pipe: Pipe) -> List<Int> {
-  claim if show.pipe_notes().has(pipe.note) {
+  spec is_on_pipe = show.pipe_notes().has(pipe.note)
+  spec reference = show.fundamental * pipe.note + pipe.bend
+  claim if is_on_pipe {
     every count in result { 0 <= count <= max_pulses }
   }
 
-  Singer.all.filter_map(singer => pulses(show, singer, errors.steps(singer), pipe)).sorted()
+  // It has one count for each harmonic of the chord that's near the pipe, and there's always one.
+  claim if is_on_pipe {
+    is_permutation(result, throbs(pitches_of(show, errors, Singer.all), reference))
+  }
+
+  claim if is_on_pipe { not result.is_empty() }
+
+  // Their order is settled by the counts, so it can't tell whose they are.
+  claim every later in 1..result.size { result[later - 1] <= result[later] }
+
+  counts = Singer.all.filter_map(singer => pulses(show, singer, errors.steps(singer), pipe))
+  proof if is_on_pipe { every_throb_is_counted(show, errors, pipe, Singer.all) }
+  counts.sorted()
+}
+
+// Every pitch that these singers sing, worked out afresh for the claims to compare with.
+pub spec fn pitches_of(show: Show, errors: Tuning, singers: [Singer]) -> [Int] {
+  singers.flat_map(
+    singer => harmonics(show.fundamental * show.note_of(singer) + errors.steps(singer))
+  )
+}
+
+pub spec fn harmonics(pitch: Int) -> [Int] {
+  [pitch, 2 * pitch, 3 * pitch, 4 * pitch, 5 * pitch, 6 * pitch, 7 * pitch, 8 * pitch]
+}
+
+// Two pitches throb as often as they're steps apart. From 25 Hz on, an ear no longer hears pulses.
+pub spec fn throbs(pitches: [Int], reference: Int) -> [Int] {
+  opaque
+  pitches.map(pitch => (pitch - reference).abs()).filter(distance => distance < 100)
 }
 
 // The count is the distance between the pipe and the singer's harmonic, with no sign.

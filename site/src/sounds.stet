@@ -1,5 +1,7 @@
 // The tones in each of the sounds that the page makes.
-import ./pulses { Pipe, harmonic_count, harmonic_on, pipe_pitch, singers_on, sung_pitch }
+import ./pulses {
+  Pipe, harmonic_count, harmonic_on, harmonics, pipe_pitch, pitches_of, singers_on, sung_pitch,
+}
 import ./shows { Show }
 import ./synth { Sound, Tone }
 import ./tuning { Singer, Tuning, hertz }
@@ -9,10 +11,18 @@ pub const performance_seconds = 8
 // The quartet hums while the pipe is blown. The harmonics that meet the pipe are brought up to be
 // as loud as it is between them, which makes the throb as deep as it can be.
 pub fn breath(show: Show, errors: Tuning, pipe: Pipe) -> Sound {
+  // The first tone is the pipe, and the rest are the singers. Each holds its pitch throughout.
+  claim result.tones.map(tone => tone.pitch)
+    == [show.fundamental * pipe.note + pipe.bend] + pitches_of(show, errors, Singer.all)
+  claim result.seconds == 4 and every tone in result.tones { tone.scoop == 0 }
+
   reference = pipe_pitch(show, pipe)
   share = 1.0 / F64(singers_on(show, pipe.note).size)
   var tones: List<Tone> = [Tone { pitch: reference, level: 1.0 }]
-  for singer in Singer.all {
+  for done, singer in Singer.all {
+    invariant tones.map(tone => tone.pitch)
+      == [reference] + pitches_of(show, errors, Singer.all[..done])
+
     for harmonic in 1..=harmonic_count {
       pitch = sung_pitch(show, singer, errors.steps(singer), harmonic)
       level = if harmonic_on(show, singer, pipe.note) != some(harmonic) {
@@ -31,12 +41,33 @@ pub fn breath(show: Show, errors: Tuning, pipe: Pipe) -> Sound {
   Sound { tones }
 }
 
+// The brief's main rule. The counts that are drawn are the distances from the pipe's tone to all
+// the other tones that are near it.
+pub proof fn the_reading_is_what_sounds(show: Show, errors: Tuning, pipe: Pipe) {
+  require show.pipe_notes().has(pipe.note)
+  claim {
+    pitches = breath(show, errors, pipe).tones.map(tone => tone.pitch)
+    is_permutation(pulses.reading(show, errors, pipe), pulses.throbs(pitches[1..], pitches[0]))
+  }
+}
+
 pub fn chord(show: Show, errors: Tuning) -> Sound {
+  claim result.tones.map(tone => tone.pitch) == pitches_of(show, errors, Singer.all)
+  claim every tone in result.tones { tone.scoop == 0 }
+
   Sound { tones: voices(show, errors, Tuning {}), fade_seconds: 0.5 }
 }
 
 // The singers begin on their sour chord, and slide to wherever their corrections send them.
 pub fn performance(show: Show, errors: Tuning, corrections: Tuning) -> Sound {
+  // These are the pitches before the slide, and after it.
+  claim result.tones.map(tone => tone.pitch + tone.scoop) == pitches_of(show, errors, Singer.all)
+  claim result.tones.map(tone => tone.pitch) == Singer.all.flat_map(singer => {
+    harmonics(
+      show.fundamental * show.note_of(singer) + errors.steps(singer) + corrections.steps(singer)
+    )
+  })
+
   tones = voices(show, errors, corrections)
   Sound { tones, seconds: performance_seconds, fade_seconds: 1.2, has_echo: true }
 }
