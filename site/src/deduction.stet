@@ -30,12 +30,23 @@ pub fn could_be(possible: [Tuning], singer: Singer, error: Steps) -> Bool {
 
 // The errors that would have this singer make one of the clue's throbs.
 pub fn errors_that_explain(show: Show, singer: Singer, clue: Clue) -> List<Steps> {
+  // The notebook never leaves a singer's real error out of those that it offers.
+  claim every errors: Tuning {
+    if show.pipe_notes().has(clue.pipe.note)
+        and clue.counts == reading(show, errors, clue.pipe)
+        and clue.pipe.note % show.note_of(singer) == 0 {
+      result.has(errors.steps(singer))
+    }
+  }
+
   all_steps.filter(error => {
     pulses.pulses(show, singer, error, clue.pipe) is some(count) and clue.counts.has(count)
   })
 }
 
 pub fn pipe_settings(show: Show) -> List<Pipe> {
+  claim every pipe: Pipe { result.has(pipe) == show.pipe_notes().has(pipe.note) }
+
   show.pipe_notes().flat_map(note => bends.map(bend => Pipe { note, bend }))
 }
 

@@ -1,5 +1,6 @@
-import test_tabs { BrowserTab, css, wait }
+import test_tabs { BrowserTab, css, open_tab, wait }
 import ./helpers { FakeSpeaker, blow, open_quartet, set_pipe }
+import ./shows { Show }
 import ./speaker { Speaker }
 import ./tuning { Tuning }
 
@@ -9,6 +10,14 @@ fn tip_shown(tab: BrowserTab) -> Text { tab.texts(css(".tip")).join("") }
 
 fn still_open(tab: BrowserTab, singer: Str) -> List<Text> {
   tab.texts(css(".ruler.{singer} .choice:not(.ruled-out) span"))
+}
+
+test "each briefing says how many singers its deal has off" {
+  counts = ["One singer is off", "Two singers are off", "Three singers are off", "All four are off"]
+  for show in Show.all {
+    tab = open_tab("/?show={show.number()}")
+    expect tab.has_text(css("header + p"), counts[show.off_count - 1])
+  }
 }
 
 test "the first show talks the player through finding the culprit" {

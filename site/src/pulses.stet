@@ -56,6 +56,9 @@ pub fn reading(show: Show, errors: Tuning, pipe: Pipe) -> List<Int> {
   }
 
   claim if is_on_pipe { not result.is_empty() }
+  claim every singer: Singer {
+    if pulses(show, singer, errors.steps(singer), pipe) is some(count) { result.has(count) }
+  }
 
   // Their order is settled by the counts, so it can't tell whose they are.
   claim every later in 1..result.size { result[later - 1] <= result[later] }

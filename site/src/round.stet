@@ -11,12 +11,14 @@ pub type Round {
   pub readonly corrections: Tuning = Tuning {},
   pub readonly is_sung: Bool = false,
 }
+  claim @errors.off_count() == @show.off_count
   claim @clues.size <= @show.breaths
   // Every clue stays true of the singers, and came from a note that's on the pipe.
   claim every clue in @clues { clue.counts == reading(@show, @errors, clue.pipe) }
   claim every clue in @clues { @show.pipe_notes().has(clue.pipe.note) }
 
 pub fn Round.new(show: Show, errors: Tuning) -> Round {
+  proved require errors.off_count() == show.off_count
   claim result.show == show and result.errors == errors and result.clues.is_empty()
   claim result.corrections == Tuning {} and not result.is_sung
 
@@ -103,11 +105,11 @@ fn right_corrections(errors: Tuning) -> Tuning {
   }
 }
 
-// Help that crosses off marks never crosses off a right one.
-pub proof fn the_truth_stays_possible(round: Round, singer: Singer) {
-  require round.errors.off_count() == round.show.off_count
+// Help that crosses off marks never crosses off a right one, whichever breaths have been heard.
+pub proof fn the_truth_stays_possible(round: Round, heard: [Clue], singer: Singer) {
+  require every clue in heard { round.clues.has(clue) }
   claim deduction.could_be(
-    deduction.possibilities(round.show, round.clues),
+    deduction.possibilities(round.show, heard),
     singer,
     round.errors.steps(singer),
   )
