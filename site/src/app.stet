@@ -10,11 +10,16 @@ import ./notebook { Notebook }
 import ./pitch_pipe { PitchPipe }
 import ./playback
 import ./program { Program }
+import ./round
+import ./saved
 import ./speaker { BrowserSpeaker, Speaker }
 import ./stage { Stage }
 import ./verdict { Verdict }
 
 const config = site.Config { base: "./" }
+
+// The page gets its rounds only by replaying moves, which is proved to keep the errors and marks.
+claim never uses round.Round.new except [saved.Moves.replay]
 
 with Speaker = BrowserSpeaker {}
 

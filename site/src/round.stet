@@ -16,6 +16,20 @@ pub type Round {
   // Every clue stays true of the singers, and came from a note that's on the pipe.
   claim every clue in @clues { clue.counts == reading(@show, @errors, clue.pipe) }
   claim every clue in @clues { @show.pipe_notes().has(clue.pipe.note) }
+  // No breath is paid for twice.
+  claim every later in 0..@clues.size {
+    every earlier in 0..later { @clues[earlier].pipe != @clues[later].pipe }
+  }
+  claim every method { @follows(old self) }
+
+// Whatever the player does, the errors stay, no breath is given back, and singing is final.
+pub spec fn Round.follows(self, earlier: Round) -> Bool {
+  @show == earlier.show
+    and @errors == earlier.errors
+    and @clues.size >= earlier.clues.size
+    and @clues[..earlier.clues.size] == earlier.clues
+    and if earlier.is_sung { self == earlier }
+}
 
 pub fn Round.new(show: Show, errors: Tuning) -> Round {
   proved require errors.off_count() == show.off_count
@@ -37,10 +51,18 @@ pub fn Round.can_blow(self, pipe: Pipe) -> Bool {
 // Returns false if the pipe can't be blown.
 pub fn Round.blow(edit self, pipe: Pipe) -> Bool {
   claim result == (old self).can_blow(pipe) and result == @has_tried(pipe)
+
+  // A player with a breath left is never refused a note that's on the pipe.
+  claim if not @is_sung and old @clues.size < @show.breaths and @show.pipe_notes().has(pipe.note) {
+    any clue in @clues { clue.pipe == pipe }
+  }
+
   claim @show == old @show and @errors == old @errors
   claim @corrections == old @corrections and @is_sung == old @is_sung
   claim if result and not (old self).has_tried(pipe) {
-    @clues.size == old @clues.size + 1 and @clues[..old @clues.size] == old @clues
+    @clues.size == old @clues.size + 1
+      and @clues[..old @clues.size] == old @clues
+      and @clues[old @clues.size].pipe == pipe
   } else {
     @clues == old @clues
   }

@@ -23,11 +23,44 @@ pub fn Moves.of(seed: Int, round: Round) -> Moves {
 }
 
 pub fn Moves.replay(self, show: Show) -> Round {
+  claim result.show == show and result.errors == deal(show, @seed)
+  claim result.corrections == @corrections and result.is_sung == @is_sung
+  claim if can_all_be_blown(show, @blown) { result.clues.map(clue => clue.pipe) == @blown }
+
   var round = Round(show, deal(show, @seed))
-  for pipe in @blown { _ = round.blow(pipe) }
+  for done, pipe in @blown {
+    invariant if can_all_be_blown(show, @blown) {
+      round.clues.map(clue => clue.pipe) == @blown[..done]
+    }
+
+    _ = round.blow(pipe)
+  }
+
   for singer in Singer.all { round.correct(singer, @corrections.steps(singer)) }
   if @is_sung { round.sing() }
   round
+}
+
+spec fn can_all_be_blown(show: Show, pipes: [Pipe]) -> Bool {
+  pipes.size <= show.breaths and every later in 0..pipes.size {
+    show.pipe_notes().has(pipes[later].note)
+      and every earlier in 0..later { pipes[earlier] != pipes[later] }
+  }
+}
+
+// A reload, or a look at another show, gives back the very round that was saved.
+pub proof fn a_saved_round_comes_back(seed: Int, round: Round) {
+  require round.errors == deal(round.show, seed)
+  claim if Moves.of(seed, round).replay(round.show) returns again { again == round }
+
+  moves = Moves.of(seed, round)
+  prove can_all_be_blown(round.show, moves.blown)
+  if moves.replay(round.show) returns again {
+    prove again.clues.size == round.clues.size
+    prove every at in 0..round.clues.size {
+      again.clues[at].pipe == moves.blown[at] and again.clues[at] == round.clues[at]
+    }
+  }
 }
 
 // Both maps are keyed by a show's name.
@@ -40,6 +73,24 @@ pub data Evening {
 pub Evening is Json
 
 pub fn Evening.record(edit self, seed: Int, round: Round) {
+  spec name = round.show.name
+  claim @current == round.show and @rounds.get(name) == Moves.of(seed, round)
+
+  // Only a chord that has rung sets a record, and a slower one doesn't replace it.
+  claim @fewest_breaths.get(name)
+    == if round.is_sung and round.rings() {
+      some(min(round.clues.size, (old @fewest_breaths).get(name) else round.clues.size))
+    } else {
+      (old @fewest_breaths).get(name)
+    }
+
+  claim every other: Text {
+    if other != name {
+      @rounds.get(other) == (old @rounds).get(other)
+        and @fewest_breaths.get(other) == (old @fewest_breaths).get(other)
+    }
+  }
+
   @current = round.show
   @rounds[round.show.name] = Moves.of(seed, round)
   if round.is_sung and round.rings() {
