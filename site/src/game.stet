@@ -14,7 +14,9 @@ const seed_count = 1_000_000
 // What the sign above the stage is showing.
 pub type Sign = welcome | blend(Pipe) | slide(Round)
 
-live evening = storage.slot("evening", Evening {}, shows_notice: false)
+live evening =
+  storage.slot("evening", Evening {}, shows_notice: false, on.outside_change: catch_up())
+
 pub live fewest_breaths = @evening.value.fewest_breaths
 
 pub var seed = linked_seed() else saved_moves(first_show()).seed
@@ -59,6 +61,19 @@ fn save() {
   @evening.change(it => it.record(latest_seed, latest_round))
 }
 
+// Tabs that have the same quartet share its breaths and its one take. Until that take each keeps
+// its own marks, so that what's sung is what the player sees.
+fn catch_up() {
+  var moves = copy @evening.value.rounds.get(@round.show.name) else return
+  if moves.seed != @seed or @round.is_sung { return }
+  if not moves.is_sung { moves.corrections = @round.corrections }
+  moves.play_on(edit @round)
+  if @round.is_sung { @sign = sign_for(@round) }
+}
+
+// A tab that the browser had put to sleep may not have been told what the others did.
+fn check_other_tabs() { @evening.read_again() }
+
 fn first_pipe(show: Show) -> Pipe { Pipe { note: show.pipe_notes()[0] } }
 
 fn sign_for(resumed: Round) -> Sign {
@@ -101,6 +116,7 @@ pub fn aim_at(singer: Singer) {
 pub fn bend_pipe(bend: Bend) { @pipe.bend = bend }
 
 pub fn blow(setting: Pipe) {
+  check_other_tabs()
   is_new = not @round.has_tried(setting)
   if not @round.blow(setting) { return }
   @is_first_hearing = is_new
@@ -110,11 +126,13 @@ pub fn blow(setting: Pipe) {
 }
 
 pub fn correct(singer: Singer, steps: Steps) {
+  check_other_tabs()
   @round.correct(singer, steps)
   save()
 }
 
 pub fn sing() {
+  check_other_tabs()
   @round.sing()
   save()
   perform(:performance, @round)

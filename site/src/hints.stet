@@ -5,8 +5,8 @@ import ./game
 import ./playback
 
 // A breath isn't taken into account until it has been heard to its end.
-live heard = if game.is_first_hearing and playback.blown is not none {
-  game.round.clues[..game.round.clues.size - 1].list()
+live heard = if game.is_first_hearing and playback.blown is some(sounding) {
+  game.round.clues.filter(clue => clue.pipe != sounding)
 } else {
   game.round.clues
 }

@@ -28,17 +28,31 @@ pub fn Moves.replay(self, show: Show) -> Round {
   claim if can_all_be_blown(show, @blown) { result.clues.map(clue => clue.pipe) == @blown }
 
   var round = Round(show, deal(show, @seed))
+  @play_on(edit round)
+  round
+}
+
+// Makes these moves in a round that may be under way, which takes back nothing that it has done.
+pub fn Moves.play_on(self, edit round: Round) {
+  spec is_exact = old round.clues.is_empty()
+    and not old round.is_sung
+    and can_all_be_blown(old round.show, @blown)
+  claim round.follows(old round)
+  claim if not old round.is_sung {
+    round.corrections == @corrections and round.is_sung == @is_sung
+  }
+
+  claim if is_exact { round.clues.map(clue => clue.pipe) == @blown }
+
   for done, pipe in @blown {
-    invariant if can_all_be_blown(show, @blown) {
-      round.clues.map(clue => clue.pipe) == @blown[..done]
-    }
+    invariant round.follows(old round) and round.is_sung == old round.is_sung
+    invariant if is_exact { round.clues.map(clue => clue.pipe) == @blown[..done] }
 
     _ = round.blow(pipe)
   }
 
   for singer in Singer.all { round.correct(singer, @corrections.steps(singer)) }
   if @is_sung { round.sing() }
-  round
 }
 
 spec fn can_all_be_blown(show: Show, pipes: [Pipe]) -> Bool {

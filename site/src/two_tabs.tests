@@ -1,0 +1,152 @@
+import json
+import random
+import test_tabs { BrowserTab, css, open_tab }
+import ./helpers { FakeSpeaker, blow, open_quartet, set_pipe, sing }
+import ./saved { Evening, Moves }
+import ./speaker { Speaker }
+import ./tuning { Tuning }
+import ./words
+
+with test_tabs, Speaker = FakeSpeaker {}
+
+fn open_twice() -> (BrowserTab, BrowserTab) {
+  (open_quartet(:bad_apple, 1, Tuning { lead: -2 }), open_tab("/"))
+}
+
+test "a second tab doesn't give a second take" {
+  (one, other) = open_twice()
+  one.click("Lead is 2 sharp")
+  sing(one)
+  expect other.is_disabled("Lead is 2 flat") and other.is_disabled("Sing it!")
+  expect other.texts(css("#verdict")) == ["Still sour"] and other.count(css(".sheepish.lead")) == 1
+}
+
+test "a second tab doesn't give back any breaths" {
+  (one, other) = open_twice()
+  blow(one, "D4")
+  blow(one, "D4", "1 flat")
+  other.click("Lead is 2 flat")
+  sing(other)
+  expect other.name_of(css(".record")) == "Rung in 2 breaths"
+}
+
+test "another tab's quartet leaves this one's round alone" {
+  (one, other) = open_twice()
+  other.visit("/?show=1&quartet=55")
+  blow(other, "G3")
+  other.click("Bass is 2 flat")
+  sing(other)
+  expect one.texts(css(".breaths")) == ["6 breaths left"] and one.is_enabled("Lead is 2 flat")
+}
+
+test "a breath isn't crossed off early because another tab has blown since" {
+  (one, other) = open_twice()
+  one.click("Cross off what's ruled out")
+  one.click("Blow")
+  set_pipe(other, "B3", "true")
+  other.click("Blow")
+  expect one.count(css(".bass .ruled-out")) == 0 and one.count(css(".baritone .ruled-out")) == 10
+}
+
+test "a tab that slept through the take can't undo it, whatever it does first" {
+  tab = open_quartet(:bad_apple, 1, Tuning { lead: -2 })
+  tab.click("Lead is 2 flat")
+  var evening = Evening {}
+  evening.rounds["bad_apple"] = Moves { seed: 1, corrections: Tuning { lead: -2 }, is_sung: true }
+  tab.store(:local, "evening", json.encode(evening), is_heard: false)
+  tab.click(each("Sing it!", "Blow", "Bass is 1 flat"))
+  tab.reload()
+  expect tab.texts(css("#verdict")) == ["Still sour"] and tab.count(css(".entry, .record")) == 0
+}
+
+// A note is a place among the first show's G3, B3, D4 and F4. Only the Lead's D4 is off.
+type Step =
+  | breathe(note: Int, bend: Int)
+  | mark_lead(side: Int)
+  | take_the_take
+  | reload
+  | look_away
+
+fn any_step(edit rng: random.Rng) -> Step {
+  match rng.below(7) {
+    0 => :reload
+    1 => :look_away
+    2 => :mark_lead(rng.between(-1, 1))
+    else => :breathe(rng.below(4), rng.between(-1, 1))
+  }
+}
+
+// A page is slow to load, so this plays a few long rounds in place of many generated ones.
+test "through a jumble of moves and reloads, two tabs play one round" {
+  set_time_limit(120s)
+  seed = each(0..6)
+  var rng = random.new(seed)
+  var steps = List.filled_by(5 + 3 * seed, _ => any_step(edit rng))
+  steps.extend([
+    :mark_lead(if seed % 2 == 0 { -1 } else { 1 }),
+    :take_the_take,
+    :reload,
+    :look_away,
+  ])
+
+  (one, other) = open_twice()
+  tabs = [one, other]
+  for tab in tabs { tab.set_frame_rate(2) }
+
+  // A mark is the error that the player gives the Lead.
+  var blown = List<(Int, Int)>(), marks = [0, 0], saved_mark = 0, is_sung = false
+  var at = 0
+  for step in steps {
+    if step is not :take_the_take { at = rng.below(2) }
+    tab = tabs[at]
+    match step {
+      :breathe(note, bend) => {
+        set_pipe(tab, ["G3", "B3", "D4", "F4"][note], ["1 flat", "true", "1 sharp"][bend + 1])
+        is_new = not blown.has((note, bend))
+        expect tab.is_disabled(css("#blow")) == (is_new and blown.size == 6)
+        if is_new and blown.size == 6 { continue }
+        tab.click(css("#blow"))
+        if is_new { blown.push((note, bend)) }
+        saved_mark = marks[at]
+      }
+      :mark_lead(side) => if marks[at] != 2 * side {
+        tab.click("Lead is {words.error(2 * side)}")
+        marks[at] = 2 * side
+        saved_mark = marks[at]
+      }
+      :take_the_take => {
+        sing(tab)
+        saved_mark = marks[at]
+        marks.fill(saved_mark)
+        is_sung = true
+      }
+      :reload | :look_away => {
+        if step is :reload {
+          tab.reload()
+        } else {
+          for title in ["Hide and Seek", "One Bad Apple"] {
+            tab.click(css("[role=tab]", showing: title))
+          }
+        }
+
+        marks[at] = saved_mark
+      }
+    }
+
+    counts = blown.reversed().map(((note, bend)) => ((if note == 2 { -2 } else { 0 }) - bend).abs())
+    for index, seen in tabs {
+      expect seen.count(css(".entry")) == blown.size
+      for row, count in counts {
+        expect seen.name_of(css(".entry:nth-child({row + 1}) .strand"))
+          == if count == 0 { "A steady tone" } else { count.with_noun("pulse", "pulses") }
+      }
+
+      expect seen.is_checked("Lead is {words.error(marks[index])}")
+      expect seen.is_disabled("Lead is 5 flat") == is_sung
+      rings = is_sung and saved_mark == -2
+      expect seen.texts(css("#verdict")).join("")
+        == if rings { "It rings!" } else if is_sung { "Still sour" } else { "" }
+      expect seen.texts(css(".record")).join("") == if rings { "{blown.size}" } else { "" }
+    }
+  }
+}
