@@ -18,7 +18,8 @@ pub live breath_progress = min(@seconds / F64(breath_seconds), 1.0)
 // The singers are still on their way to their corrected notes.
 pub live is_sliding = @cue is some(:performance | :encore) and @seconds < synth.scoop_end
 
-live muted = storage.slot("muted", false)
+// Every tab shows the same mute button, so it has to silence them all.
+live muted = storage.slot("muted", false, on.outside_change: Speaker.stop())
 pub live is_muted = @muted.value
 
 // A new sound cuts off the one before it.

@@ -42,3 +42,11 @@ test "muting stops the sound but not the picture, and is remembered" {
   tab.click("Hear the chord")
   expect Speaker.play.calls.size == 1 and tab.count(css(".barber.singing")) == 4
 }
+
+test "muting in another tab stops this one's sound" {
+  (tab, other) = (open_tab("/"), open_tab("/"))
+  tab.click("Hear the chord")
+  stops = Speaker.stop.calls.size
+  other.click("Mute")
+  expect tab.attribute("Mute", "aria-pressed") == "true" and Speaker.stop.calls.size == stops + 2
+}
