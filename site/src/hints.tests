@@ -29,6 +29,7 @@ test "the first show talks the player through finding the culprit" {
   expect tip_shown(tab) == "The Bass is in tune. Try the Baritone, the Lead or the Tenor."
   blow(tab, "D4")
   expect tip_shown(tab).starts_with("It's the Lead! But sharp and flat throb alike.")
+  expect tip_shown(tab).ends_with("fewer pulses means that you've moved toward him.")
   blow(tab, "D4", "1 flat")
   expect tip_shown(tab) == advice.settled
 }

@@ -1,5 +1,5 @@
 import test_tabs { BrowserTab, css, wait }
-import ./helpers { FakeSpeaker, blow, drawn_levels, open_quartet, set_pipe }
+import ./helpers { FakeSpeaker, blow, drawn_levels, open_quartet, set_pipe, sing }
 import ./listening
 import ./speaker { Speaker }
 import ./tuning { Tuning }
@@ -50,6 +50,46 @@ test "overlapping singers get a strand each, slowest first" {
     "3, 6 and 8 pulses. Bass is 3 flat. Baritone is 2 flat or 1 sharp."
       + " Tenor is 4 flat, 2 sharp or 5 sharp.",
   ]
+}
+
+test "every count from 0 to 16 is drawn, numbered and sounded" {
+  // On A4 the Bass's error is tripled, the Baritone's is doubled, and the Tenor's is as it is.
+  (seed, errors, readings) = each(
+    (7, Tuning { bass: -3, baritone: 1, lead: -2, tenor: 5 }, [[3, 6, 8], [2, 5, 9], [1, 4, 10]]),
+    (
+      77,
+      Tuning { bass: -4, baritone: -3, lead: -4, tenor: -5 },
+      [[4, 5, 11], [5, 6, 12], [6, 7, 13]],
+    ),
+    (90, Tuning { bass: 5, baritone: 3, lead: 5, tenor: -1 }, [[0, 7, 16], [1, 6, 15], [2, 5, 14]]),
+  )
+
+  tab = open_quartet(:last_chord, seed, errors)
+  tab.click("Count for me")
+  for index, bend in ["1 flat", "true", "1 sharp"] {
+    blow(tab, "A4", bend)
+    for strand, count in readings[index] {
+      expect beads(tab, strand + 1) == count
+      numbers = tab.texts(css(".entry:first-child > svg:nth-of-type({strand + 1}) text"))
+      expect numbers == if count == 0 { ["steady"] } else { List.filled_by(count, n => "{n + 1}") }
+    }
+
+    tones = Speaker.play.calls.last()?.args.sound.tones else panic("nothing sounded")
+    distances = tones.map(tone => (tone.pitch - tones[0].pitch).abs()).sorted()
+    expect distances[1..4] == readings[index]
+  }
+}
+
+test "an entry replays its own breath, however the pipe is set, and even after the take" {
+  tab = open_quartet(:bad_apple, 1, Tuning { lead: -2 })
+  blow(tab, "D4", "1 sharp")
+  set_pipe(tab, "G3", "1 flat")
+  tab.click("Lead is 2 flat")
+  tab.click("Replay D4, 1 sharp")
+  sing(tab)
+  tab.click("Replay D4, 1 sharp")
+  sounds = Speaker.play.calls.map(call => call.args.sound)
+  expect sounds.size == 4 and sounds[1] == sounds[0] and sounds[3] == sounds[0]
 }
 
 test "the counting is left to the player until they ask" {

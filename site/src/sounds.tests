@@ -41,6 +41,9 @@ test "a lead who's five steps flat is sung at 292.75 Hz, and slides up to 294 Hz
 
   // His third harmonic is far enough from its true pitch to tell apart in a second.
   expect amplitude(samples, 878.25, 0.7, 1.0) > 20.0 * amplitude(samples, 882.0, 0.7, 1.0)
+  expect [878.0, 878.5].all(
+    beside => amplitude(samples, beside, 0.7, 1.0) < amplitude(samples, 878.25, 0.7, 1.0)
+  )
   expect amplitude(samples, 294.0, 4.5, 4.0) > 100.0 * amplitude(samples, 292.75, 4.5, 4.0)
 }
 

@@ -20,6 +20,19 @@ test "the sign draws the blend that went to the speaker" {
   }
 }
 
+test "the sign keeps pace with a breath, and with the slide" {
+  tab = open_quartet(:bad_apple, 1, Tuning { lead: -2 })
+  tab.click("Blow")
+  wait(3s)
+
+  // The sign is 560 wide, and may be a frame behind.
+  expect 413.0 <= number(tab, "svg:has(> .blend)", "width") <= 420.0
+  expect number(tab, ".needle", "x1") == number(tab, "svg:has(> .blend)", "width")
+  tab.click("Lead is 2 flat")
+  sing(tab)
+  expect 206.5 <= number(tab, "svg:has(> g > .pitch)", "width") <= 210.0
+}
+
 test "the lights follow the pipe, but stay put during a breath" {
   tab = open_quartet(:hide_and_seek, 0, Tuning { bass: -5, baritone: 4, tenor: 2 })
   set_pipe(tab, "F4", "true")
