@@ -13,6 +13,11 @@ pub fn deal(show: Show, seed: Int) -> Tuning {
   // The rest say what a player is owed, without relying on is_fair. Somebody is plainly off.
   claim any singer: Singer { result.steps(singer).abs() >= 2 }
 
+  // The singers haven't all just moved to another key.
+  claim any singer: Singer {
+    result.steps(singer) * show.note_of(:bass) != result.bass * show.note_of(singer)
+  }
+
   // No two singers throb too fast against each other on a note of the pipe.
   claim every note in show.pipe_notes() { is_countable(show, result, note) }
 

@@ -1,6 +1,7 @@
 import test_tabs { BrowserTab, css, open_blank_tab, open_tab, wait }
 import ./helpers { FakeSpeaker, blow, open_quartet, sing }
 import ./speaker { Speaker }
+import ./synth { Sound }
 import ./tuning { Tuning }
 
 with test_tabs, Speaker = FakeSpeaker {}
@@ -20,6 +21,32 @@ test "a round is still there after a reload, or a look at another show" {
   expect tab.name_of(css(".entry .strand")) == "4 pulses" and tab.is_checked("Lead is 3 sharp")
   tab.visit("/?show=2&quartet=2")
   expect tab.texts(css(".breaths")) == ["6 breaths left"]
+}
+
+// Two chords are the same only if their singers have the same errors.
+fn hear_chord(tab: BrowserTab) -> Sound {
+  tab.click("Hear the chord")
+  Speaker.play.calls.last()?.args.sound else panic("nothing sounded")
+}
+
+test "a quartet that the page has dealt keeps its errors, and New quartet deals another" {
+  tab = open_tab("/")
+  tab.set_frame_rate(4)
+  go_to(tab, "The Last Chord")
+  var chords = List<Sound>()
+  for _ in 0..3 {
+    chord = hear_chord(tab)
+    expect not chords.has(chord)
+    tab.click("Bass is 1 flat")
+    tab.reload()
+    expect hear_chord(tab) == chord
+    go_to(tab, "One Bad Apple")
+    go_to(tab, "The Last Chord")
+    expect hear_chord(tab) == chord
+    chords.push(chord)
+    sing(tab)
+    tab.click("New quartet")
+  }
 }
 
 test "leaving in the middle of a breath stops it" {

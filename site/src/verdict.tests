@@ -27,6 +27,27 @@ test "the right marks make the chord ring, once the singers have slid into place
   expect Speaker.play.calls[1].args.sound.tones.all(tone => tone.pitch % 233 == 0)
 }
 
+test "every mark asks its singer, and only him, for the opposite correction" {
+  tab = open_tab("/")
+  marks: List<Text> = ["♭5", "♭4", "♭3", "♭2", "♭1", "0", "♯1", "♯2", "♯3", "♯4", "♯5"]
+  var expected = List<Text>.filled(4, "hold it")
+  for row, singer in ["bass", "baritone", "lead", "tenor"] {
+    expect tab.texts(css(".ruler.{singer} .choice")) == marks
+    for place, mark in marks {
+      tab.click(css(".ruler.{singer} .choice", text: mark))
+      expected[row] = if place < 5 {
+        "up {5 - place}"
+      } else if place > 5 {
+        "down {place - 5}"
+      } else {
+        "hold it"
+      }
+
+      expect tab.texts(css(".correction")) == expected
+    }
+  }
+}
+
 test "a wrong answer is sung as given, explained, and can then be heard in tune" {
   tab = open_quartet(:double_trouble, 2, Tuning { lead: 3, tenor: -2 })
   tab.click("Bass is 1 flat")
