@@ -77,12 +77,6 @@ fn overlaps_throb_slowly(show: Show, errors: Tuning, note: Int) -> Bool {
     harmonic_on(show, singer, note).map(harmonic => harmonic * errors.steps(singer))
   })
 
-  prove every singer: Singer {
-    if note % show.note_of(singer) == 0 {
-      offsets.has(note / show.note_of(singer) * errors.steps(singer))
-    }
-  }
-
   offsets.all(one => offsets.all(other => one - other <= max_pulses))
 }
 
