@@ -6,6 +6,7 @@ It's a web page that synthesizes its own sound, written in Stet. Stet's pages ar
 
     stet run --watch    # serves it at http://127.0.0.1:8080, and needs Node 22.15 or later
     stet test
+    stet test --scripts # also runs test/, which needs Python 3.10 or later and Chromium
     stet prove
     stet release        # writes the site to site/dist
 
@@ -20,23 +21,47 @@ There are five shows, from one sour singer to four who can only be heard togethe
 
 ## The rules that it keeps
 
-A tuning step is a quarter of a hertz, and a breath is four seconds. Every pitch is a whole number of steps, so a breath always holds a whole number of pulses. The proofs are about calls that return, and don't rule out a panic.
+A tuning step is a quarter of a hertz, and a breath is four seconds. Every pitch is a whole number of steps, so a breath always holds a whole number of pulses. The proofs are about calls that return, and don't rule out a panic. They stop at the rules' files: that the page passes them the right values, and draws what they give back, is only tested.
 
-**Each singer's error is a fixed whole number of steps.** Proved: it's from 5 flat to 5 sharp, and blowing, correcting and singing leave it as it was. Every clue in a round stays true of those errors, and a round never has more clues than breaths.
+**Each singer's error is a fixed whole number of steps.**
+- Proved: it's from 5 flat to 5 sharp, and no move in a round changes it. Every clue stays true of those errors. A round that's saved with its own seed comes back exactly as it was.
+- Checked by the compiler: the page can start a round only by replaying moves.
+- Only tested: that the page saves each round with the right seed, and reads it back from the browser.
 
-**The drawn pulses match the synthesized frequencies.** Proved: a singer's pulse count is the distance between the pipe and his harmonic on that note, his other harmonics are at least 25 Hz from the pipe, and against a true pipe sharp and flat give the same count. Gathering those counts, making the samples and drawing them are only tested. The tests measure the samples for every setting of every pipe, and also compare shapes that they read back from the page with the sound that it sent to the speaker.
+**The drawn pulses match the synthesized frequencies.**
+- Proved: a breath's tones are the pipe and each singer's eight harmonics, and they hold their pitches for four seconds. Its counts are exactly the distances from the pipe's tone to the tones that are less than 25 Hz from it, and there's at least one. Against a true pipe, sharp and flat give the same count. The chord has the singers' pitches as they are, and the finale's tones start there and end where the corrections send them.
+- Only tested: how loud each tone is, making the samples, playing them and drawing them. The tests measure the samples for every setting of every pipe, and read back the beads for every count from 0 to 16. test/speaker.py records what Chromium's Web Audio puts out in the first show, and checks its pitches, and that it swells when the beads do.
 
-**The throbs are slow enough to count.** Proved: none against the pipe has more than 16 pulses, which is four a second. That two singers who share one of the pipe's notes throb no faster against each other is checked on every deal. Higher overtones, which the pipe can't reach, may churn faster.
+**The throbs are slow enough to count.**
+- Proved: none against the pipe has more than 16 pulses, which is four a second.
+- Checked on every deal, by a check that's proved to be enough: two singers who share one of the pipe's notes throb no faster than that against each other. Higher overtones, which the pipe can't reach, may churn faster.
 
-**The answer is judged on the four corrections alone.** Proved: a round rings exactly when each correction undoes its singer's error, which is exactly when all four end on their true notes, and corrections can't change once they're sung. So four singers who are all off in proportion are still wrong. That the buttons give the right corrections, and that a round can be won muted or with no speaker, are tested.
+**Until they sing, the page shows nothing of the errors beyond the breaths, and never whose throb is whose.**
+- Proved: a breath's counts are listed slowest first, whoever makes them.
+- Only tested: all the rest. In each show, test/secrecy.py plays two quartets that throb alike side by side, with hints and help, and all of their markup has to agree at each moment that it samples.
+- This is about what's shown. The sound has every singer's real pitch in it, and the seed in a link or in storage gives the answer to anyone who runs the code.
 
-**No round needs luck.** Each deal is checked to be one that the pipe can tell from every other. A test follows the hints through every quartet of every show, and each that can be dealt is settled with a breath to spare. Proved: if as many singers are off as the show says, their real errors are never among those that the clues rule out. That the deal has that many off, and that the page crosses off the right marks, are tested.
+**There are only so many breaths, and one take.**
+- Proved: a round never has more clues than breaths, never pays for a setting twice, and never refuses a note of the pipe while it's unsung and has a breath left. No move gives a breath back, and none changes a round that's been sung. That includes the moves taken in from another tab. Only a chord that has rung sets a record, and a slower one doesn't replace it.
+- Only tested: that tabs with the same quartet share its breaths and its take. Each keeps its own marks until then.
+- The browser remembers only each show's latest quartet, so a link to an earlier one starts it afresh.
+
+**The answer is judged on the four corrections alone.**
+- Proved: a round rings exactly when each correction undoes its singer's error, which is exactly when all four end on their true notes. So four singers who are all off in proportion are still wrong.
+- Only tested: that each of the 44 marks gives the right correction, and that a round can be won muted or with no speaker.
+
+**No round needs luck.**
+- Proved: as many singers are off as the show says. Their real errors are never among those that the clues rule out, and are always among those that the notebook offers for a breath that meets them.
+- Checked on every deal, by checks that are proved to be enough: the pipe can tell the quartet from every other with as many singers off, somebody is at least two steps off, and the chord hasn't just changed key.
+- Only tested: that every show has quartets that pass those checks, and that the page crosses off the right marks. A test follows the hints through every quartet of every show, and each that can be dealt is settled with a breath to spare.
+
+**Mute silences every tab, and a new sound cuts off the last.** This is only tested. The finale's echo takes about a second to die away.
 
 Nobody has listened to the sound yet. It has only been measured.
 
 ## The code
 
-It's all in site/src.
+The page is all in site/src. The scripts in test/ run the built page in Chromium, on a clock of their own.
 
 - **The rules** have no vars or views: tuning, shows, pulses, deduction, deal, round and saved.
 - **The sound** is a list of sine tones (sounds), which becomes samples (synth) and a drawn loudness (loudness). Only speaker touches Web Audio.
