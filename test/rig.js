@@ -1,5 +1,5 @@
-// Runs before the page does. It gives the page and its Web Audio one clock, which moves only while a
-// test waits, so that a slow machine gets the same answers as a fast one.
+// Runs before the page does. It gives the page and its Web Audio one clock, which moves only while
+// a test waits, so that a slow machine gets the same answers as a fast one.
 window.rig = (() => {
   const sampleRate = 48000;
   const recordedSeconds = 12;
@@ -21,8 +21,8 @@ window.rig = (() => {
     await scheduler.postTask(() => {}); // The page draws before this is through.
   }
 
-  // This is Chromium's own Web Audio, with a recording in place of a loudspeaker. As in the strictest
-  // browsers, it plays nothing until the page has resumed it.
+  // This is Chromium's own Web Audio, with a recording in place of a loudspeaker. As in the
+  // strictest browsers, it plays nothing until the page has resumed it.
   let audio = null;
   const device = { wakeMs: 0, latency: 0 };
   window.AudioContext = class extends OfflineAudioContext {

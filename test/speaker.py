@@ -36,7 +36,9 @@ class Speaker(PageTest):
 
     def assert_sounds(self, samples, hertz, start, end):
         """The pitch is there, and is stronger than those that are one step to either side."""
-        flat, true, sharp = (amplitude(samples, hertz + step / 4, start, end) for step in (-1, 0, 1))
+        flat, true, sharp = (
+            amplitude(samples, hertz + off, start, end) for off in (-0.25, 0, 0.25)
+        )
         self.assertGreater(true, max(0.02, 1.3 * flat, 1.3 * sharp), f"at {hertz} Hz")
 
     def test_a_breath_sounds_the_pipe_and_the_singer_for_four_seconds(self):
