@@ -23,6 +23,25 @@ test "a round is still there after a reload, or a look at another show" {
   expect tab.texts(css(".breaths")) == ["6 breaths left"]
 }
 
+test "a friend's link doesn't wipe out the round that's under way" {
+  tab = open_quartet(:bad_apple, 1, Tuning { lead: -2 })
+  blow(tab, "D4")
+  tab.click("Lead is 2 flat")
+  tab.visit("/?show=1&quartet=55")
+  expect tab.texts(css(".breaths")) == ["6 breaths left"] and tab.is_checked("Lead is in tune")
+  tab.visit("/?show=1&quartet=1")
+  expect tab.texts(css(".breaths")) == ["5 breaths left"] and tab.is_checked("Lead is 2 flat")
+}
+
+test "a link to a quartet that's been sung gives no second take, even after a new quartet" {
+  tab = open_quartet(:bad_apple, 1, Tuning { lead: -2 })
+  tab.click("Lead is 2 sharp")
+  sing(tab)
+  tab.click("New quartet")
+  tab.visit("/?show=1&quartet=1")
+  expect tab.texts(css("#verdict")) == ["Still sour"] and tab.is_disabled("Lead is 2 flat")
+}
+
 // Two chords are the same only if their singers have the same errors.
 fn hear_chord(tab: BrowserTab) -> Sound {
   tab.click("Hear the chord")
