@@ -20,7 +20,7 @@ live evening =
 pub live fewest_breaths = @evening.value.fewest_breaths
 
 pub var seed = linked_seed() else saved_moves(first_show()).seed
-pub var round = moves_with(first_show(), @seed).replay(first_show())
+pub var round = @evening.value.moves(first_show(), @seed).replay(first_show())
 pub var pipe = first_pipe(@round.show)
 pub var sign = sign_for(@round)
 
@@ -42,12 +42,6 @@ fn first_show() -> Show {
 fn fresh_moves() -> Moves { Moves { seed: Random.below(seed_count) } }
 
 fn saved_moves(show: Show) -> Moves { @evening.value.rounds.get(show.name) else fresh_moves() }
-
-// Following a link to the quartet that's already being played doesn't give back any breaths.
-fn moves_with(show: Show, wanted_seed: Int) -> Moves {
-  moves = saved_moves(show)
-  if moves.seed == wanted_seed { moves } else { Moves { seed: wanted_seed } }
-}
 
 // Once a link has been followed it's dropped, so that a reload goes to wherever the player has got.
 task leave_link {

@@ -77,9 +77,25 @@ pub data Evening {
 
 pub Evening is Json
 
+// All that the player has done with this quartet.
+pub fn Evening.moves(self, show: Show, seed: Int) -> Moves {
+  if @rounds.get(show.name) is some(latest) and latest.seed == seed { return latest }
+  Moves { seed }
+}
+
 pub fn Evening.record(edit self, seed: Int, round: Round) {
   spec name = round.show.name
   claim @current == round.show and @rounds.get(name) == Moves.of(seed, round)
+  claim @moves(round.show, seed) == Moves.of(seed, round)
+
+  // Playing one quartet loses nothing that was done with any other.
+  claim every show: Show {
+    every other: Int {
+      if show != round.show or other != seed {
+        @moves(show, other) == (old self).moves(show, other)
+      }
+    }
+  }
 
   // Only a chord that has rung sets a record, and a slower one doesn't replace it.
   claim @fewest_breaths.get(name)
