@@ -4,7 +4,7 @@ import storage
 import ./playback
 import ./pulses { Bend, Pipe, singers_on }
 import ./round { Round }
-import ./saved { Evening, Moves }
+import ./saved { Evening }
 import ./shows { Show }
 import ./sounds
 import ./tuning { Singer, Steps }
@@ -19,7 +19,7 @@ live evening =
 
 pub live fewest_breaths = @evening.value.fewest_breaths
 
-pub var seed = linked_seed() else saved_moves(first_show()).seed
+pub var seed = linked_seed() else latest_seed(first_show())
 pub var round = @evening.value.moves(first_show(), @seed).replay(first_show())
 pub var pipe = first_pipe(@round.show)
 pub var sign = sign_for(@round)
@@ -39,9 +39,9 @@ fn first_show() -> Show {
     else @evening.value.current
 }
 
-fn fresh_moves() -> Moves { Moves { seed: Random.below(seed_count) } }
+fn fresh_seed() -> Int { Random.below(seed_count) }
 
-fn saved_moves(show: Show) -> Moves { @evening.value.rounds.get(show.name) else fresh_moves() }
+fn latest_seed(show: Show) -> Int { @evening.value.rounds.get(show.name)?.seed else fresh_seed() }
 
 // Once a link has been followed it's dropped, so that a reload goes to wherever the player has got.
 task leave_link {
@@ -51,15 +51,15 @@ task leave_link {
 }
 
 fn save() {
-  (latest_seed, latest_round) = (@seed, @round)
-  @evening.change(it => it.record(latest_seed, latest_round))
+  (own_seed, own_round) = (@seed, @round)
+  @evening.change(it => it.record(own_seed, own_round))
 }
 
 // Tabs that have the same quartet share its breaths and its one take. Until that take each keeps
 // its own marks, so that what's sung is what the player sees.
 fn catch_up() {
-  var moves = copy @evening.value.rounds.get(@round.show.name) else return
-  if moves.seed != @seed or @round.is_sung { return }
+  if @round.is_sung { return }
+  var moves = @evening.value.moves(@round.show, @seed)
   if not moves.is_sung { moves.corrections = @round.corrections }
   moves.play_on(edit @round)
   if @round.is_sung { @sign = sign_for(@round) }
@@ -75,21 +75,21 @@ fn sign_for(resumed: Round) -> Sign {
 }
 
 pub fn go_to(show: Show) {
-  if show != @round.show { begin(show, saved_moves(show)) }
+  if show != @round.show { begin(show, latest_seed(show)) }
 }
 
-pub fn new_quartet() { begin(@round.show, fresh_moves()) }
+pub fn new_quartet() { begin(@round.show, fresh_seed()) }
 
 // A round that's under way is taken up again, but one that's over makes room for a new one.
 pub fn play_next(show: Show) {
-  moves = saved_moves(show)
-  begin(show, if moves.is_sung { fresh_moves() } else { moves })
+  latest = latest_seed(show)
+  begin(show, if @evening.value.moves(show, latest).is_sung { fresh_seed() } else { latest })
 }
 
-fn begin(show: Show, moves: Moves) {
+fn begin(show: Show, new_seed: Int) {
   playback.stop()
-  @seed = moves.seed
-  @round = moves.replay(show)
+  @seed = new_seed
+  @round = @evening.value.moves(show, new_seed).replay(show)
   @pipe = first_pipe(show)
   @sign = sign_for(@round)
   save()

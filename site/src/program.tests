@@ -42,6 +42,16 @@ test "a link to a quartet that's been sung gives no second take, even after a ne
   expect tab.texts(css("#verdict")) == ["Still sour"] and tab.is_disabled("Lead is 2 flat")
 }
 
+test "an evening that was saved with only its latest quartets is still read" {
+  tab = open_blank_tab()
+  moves = `{"seed":2,"blown":[{"note":5,"bend":-1}],"corrections":{"lead":-3},"is_sung":false}`
+  rest = `"current":"double_trouble","fewest_breaths":{"bad_apple":3}`
+  tab.store(:local, "evening", "\{\"rounds\":\{\"double_trouble\":{moves}\},{rest}\}")
+  tab.visit("/")
+  expect tab.name_of(css(".entry .strand")) == "4 pulses" and tab.is_checked("Lead is 3 sharp")
+  expect tab.texts(css(".record")) == ["3"]
+}
+
 // Two chords are the same only if their singers have the same errors.
 fn hear_chord(tab: BrowserTab) -> Sound {
   tab.click("Hear the chord")

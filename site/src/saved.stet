@@ -68,10 +68,12 @@ pub proof fn a_saved_round_comes_back(seed: Int, round: Round) {
   claim if Moves.of(seed, round).replay(round.show) returns again { again == round }
 }
 
-// Both maps are keyed by a show's name.
+// `rounds` has each show's latest quartet, and `earlier` has the rest, by show and seed. A key
+// that's text is a show's name.
 pub data Evening {
   current: Show = :bad_apple,
   rounds: Map<Text, Moves> = Map(),
+  earlier: Map<(Show, Int), Moves> = Map(),
   fewest_breaths: Map<Text, Int> = Map(),
 }
 
@@ -80,7 +82,7 @@ pub Evening is Json
 // All that the player has done with this quartet.
 pub fn Evening.moves(self, show: Show, seed: Int) -> Moves {
   if @rounds.get(show.name) is some(latest) and latest.seed == seed { return latest }
-  Moves { seed }
+  if @earlier.get((show, seed)) is some(moves) { Moves { ..moves, seed } } else { Moves { seed } }
 }
 
 pub fn Evening.record(edit self, seed: Int, round: Round) {
@@ -110,6 +112,11 @@ pub fn Evening.record(edit self, seed: Int, round: Round) {
       @rounds.get(other) == (old @rounds).get(other)
         and @fewest_breaths.get(other) == (old @fewest_breaths).get(other)
     }
+  }
+
+  if @rounds.get(round.show.name) is some(latest) and latest.seed != seed {
+    @earlier[(round.show, latest.seed)] = latest
+    @earlier.retain((quartet, _) => quartet != (round.show, seed))
   }
 
   @current = round.show
