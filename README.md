@@ -17,7 +17,7 @@ It's a web page that synthesizes its own sound, written in Stet. Stet's pages ar
 3. An overtone such as "Bass ×2" multiplies his error. Singers who share a note each make a throb, and you aren't told whose is whose.
 4. **Mark** who's off, and **sing**. There's one take, but you can hear the chord in tune either way.
 
-There are five shows, from one sour singer to four who can only be heard together. Each allows 5 to 8 breaths, and hearing one again is free. If you want help, the page will count for you, cross off what's ruled out, or suggest the next breath. The browser remembers each show's round, and the fewest breaths in which it has rung.
+There are five shows, from one sour singer to four who can only be heard together. Each allows 5 to 8 breaths, and hearing one again is free. If you want help, the page will count for you, cross off what's ruled out, or suggest the next breath. The browser remembers every round, and the fewest breaths in which each show has rung. If a friend's link interrupts a round, a button offers to resume it.
 
 ## The rules that it keeps
 

@@ -57,7 +57,7 @@ view Page() {
             <Briefing/>
             <PitchPipe/>
           }
-          <Notebook/>
+          <Notebook key={game.seed}/>
         </div>
         <div class="answer"><Corrections/></div>
       </tabs.Panel>

@@ -1,6 +1,7 @@
 section.paper { gap: 4px; padding-block: 10px 14px; font-size: 0.92rem }
 h2 { outline: none }
 header button { color: var(--faded) }
+.tip + .resume { justify-self: start; margin-top: 6px }
 
 /* The room that's kept for the tip stops the pipe from moving as the words change. */
 section .tip {

@@ -19,5 +19,23 @@ pub view Briefing() {
     </header>
     <p>{advice.briefing(game.round.show)}</p>
     <p class="tip" role="status">{hints.tip}</p>
+    <Resume/>
   </section>
+}
+
+// A button that starts a round goes with the old one, and would take the focus with it.
+pub fn focus_briefing() { Window.focus("show-title") }
+
+pub view Resume() {
+  if game.unfinished is not none {
+    <button
+      class="resume"
+      on.click={
+        game.resume()
+        focus_briefing()
+      }
+    >
+      "Resume an unfinished quartet"
+    </button>
+  }
 }

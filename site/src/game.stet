@@ -27,6 +27,9 @@ pub var sign = sign_for(@round)
 // Whether the latest blow spent a breath, as a replay doesn't.
 pub var is_first_hearing = false
 
+// A link can put a new quartet in the place of one that's under way.
+pub live unfinished = @evening.value.unfinished(@round.show, @seed)
+
 // The verdict is held back until the singers have slid to their new notes.
 pub live has_verdict =
   @round.is_sung and not (playback.cue is some(:performance) and playback.is_sliding)
@@ -79,6 +82,10 @@ pub fn go_to(show: Show) {
 }
 
 pub fn new_quartet() { begin(@round.show, fresh_seed()) }
+
+pub fn resume() {
+  if @unfinished is some(earlier_seed) { begin(@round.show, earlier_seed) }
+}
 
 // A round that's under way is taken up again, but one that's over makes room for a new one.
 pub fn play_next(show: Show) {

@@ -22,6 +22,10 @@ pub fn Moves.of(seed: Int, round: Round) -> Moves {
   Moves { seed, blown, corrections: round.corrections, is_sung: round.is_sung }
 }
 
+fn Moves.is_under_way(self) -> Bool {
+  not @is_sung and (not @blown.is_empty() or @corrections.off_count() > 0)
+}
+
 pub fn Moves.replay(self, show: Show) -> Round {
   claim result.show == show and result.errors == deal(show, @seed)
   claim result.corrections == @corrections and result.is_sung == @is_sung
@@ -83,6 +87,17 @@ pub Evening is Json
 pub fn Evening.moves(self, show: Show, seed: Int) -> Moves {
   if @rounds.get(show.name) is some(latest) and latest.seed == seed { return latest }
   if @earlier.get((show, seed)) is some(moves) { Moves { ..moves, seed } } else { Moves { seed } }
+}
+
+// The seed of the show's round that was left unfinished longest ago, apart from the one in hand.
+pub fn Evening.unfinished(self, show: Show, in_hand: Int) -> Int? {
+  claim if result is some(seed) { seed != in_hand and @moves(show, seed).is_under_way() }
+
+  for (its_show, seed), _ in @earlier {
+    if its_show == show and seed != in_hand and @moves(show, seed).is_under_way() { return seed }
+  }
+
+  none
 }
 
 pub fn Evening.record(edit self, seed: Int, round: Round) {

@@ -1,13 +1,11 @@
 // How the round ended, and what to do next.
 import icons { Icon }
+import ./briefing { Resume, focus_briefing }
 import ./challenge { Challenge }
 import ./game
 import ./shows { Show }
 import ./tuning { Singer }
 import ./words
-
-// The button that was pressed goes with the verdict, and would take the focus with it.
-fn focus_briefing() { Window.focus("show-title") }
 
 pub view Verdict() {
   live rings = game.round.rings()
@@ -55,6 +53,7 @@ pub view Verdict() {
         if @rings { "Encore" } else { "Hear it in tune" }
       </button>
       <Challenge/>
+      <Resume/>
     </footer>
   </section>
 }
