@@ -6,6 +6,7 @@ import ./saved { Evening, Moves }
 import ./speaker { Speaker }
 import ./tuning { Tuning }
 import ./words
+import ./pulses
 
 with test_tabs, Speaker = FakeSpeaker {}
 
@@ -48,15 +49,37 @@ test "a breath isn't crossed off early because another tab has blown since" {
   expect one.count(css(".bass .ruled-out")) == 0 and one.count(css(".baritone .ruled-out")) == 10
 }
 
+// Saves a round of the first show as another tab would, while this one is asleep.
+fn save_unheard(tab: BrowserTab, moves: Moves) {
+  var evening = json.decode<Evening>(tab.stored(:local, "evening") else panic("nothing is saved"))
+  evening.record(moves.seed, moves.replay(:bad_apple))
+  tab.store(:local, "evening", json.encode(evening), is_heard: false)
+}
+
 test "a tab that slept through the take can't undo it, whatever it does first" {
   tab = open_quartet(:bad_apple, 1, Tuning { lead: -2 })
   tab.click("Lead is 2 flat")
-  var evening = Evening {}
-  evening.rounds["bad_apple"] = Moves { seed: 1, corrections: Tuning { lead: -2 }, is_sung: true }
-  tab.store(:local, "evening", json.encode(evening), is_heard: false)
+  save_unheard(tab, Moves { seed: 1, corrections: Tuning { lead: -2 }, is_sung: true })
   tab.click(each("Sing it!", "Blow", "Bass is 1 flat"))
   tab.reload()
   expect tab.texts(css("#verdict")) == ["Still sour"] and tab.count(css(".entry, .record")) == 0
+}
+
+test "a tab that slept through another show's round can't undo it by turning to that show" {
+  tab = open_quartet(:bad_apple, 1, Tuning { lead: -2 })
+  tab.click(css("[role=tab]", showing: "Hide and Seek"))
+  moves = Moves {
+    seed: 1,
+    blown: [pulses.Pipe { note: 6 }],
+    corrections: Tuning { lead: -2 },
+    is_sung: each(false, true),
+  }
+
+  save_unheard(tab, moves)
+  tab.click(css("[role=tab]", showing: "One Bad Apple"))
+  tab.reload()
+  expect tab.count(css(".entry")) == 1 and tab.is_checked("Lead is 2 sharp")
+  expect tab.is_disabled("Lead is 2 flat") == moves.is_sung
 }
 
 // A note is a place among the first show's G3, B3, D4 and F4. Only the Lead's D4 is off.
