@@ -74,14 +74,30 @@ pub proof fn a_saved_round_comes_back(seed: Int, round: Round) {
 
 // `rounds` has each show's latest quartet, and `earlier` has the rest, by show and seed. A key
 // that's text is a show's name.
-pub data Evening {
-  current: Show = :bad_apple,
-  rounds: Map<Text, Moves> = Map(),
+pub type Evening {
+  pub readonly current: Show = :bad_apple,
+  pub readonly rounds: Map<Text, Moves> = Map(),
   earlier: Map<(Show, Int), Moves> = Map(),
-  fewest_breaths: Map<Text, Int> = Map(),
+  pub readonly fewest_breaths: Map<Text, Int> = Map(),
 }
+  // However far behind a tab is, nothing that it saves gives back a breath or changes a take.
+  claim every method {
+    every show: Show {
+      every seed: Int { @moves(show, seed).follows((old self).moves(show, seed)) }
+    }
+  }
 
 pub Evening is Json
+
+spec fn Moves.follows(self, before: Moves) -> Bool {
+  if before.is_sung {
+    self == before
+  } else {
+    every pipe in before.blown { @blown.has(pipe) }
+  }
+}
+
+pub fn Evening.new() -> Evening { Evening {} }
 
 // All that the player has done with this quartet.
 pub fn Evening.moves(self, show: Show, seed: Int) -> Moves {
