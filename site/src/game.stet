@@ -78,17 +78,20 @@ fn sign_for(resumed: Round) -> Sign {
 }
 
 pub fn go_to(show: Show) {
+  check_other_tabs()
   if show != @round.show { begin(show, latest_seed(show)) }
 }
 
 pub fn new_quartet() { begin(@round.show, fresh_seed()) }
 
 pub fn resume() {
+  check_other_tabs()
   if @unfinished is some(earlier_seed) { begin(@round.show, earlier_seed) }
 }
 
 // A round that's under way is taken up again, but one that's over makes room for a new one.
 pub fn play_next(show: Show) {
+  check_other_tabs()
   latest = latest_seed(show)
   begin(show, if @evening.value.moves(show, latest).is_sung { fresh_seed() } else { latest })
 }

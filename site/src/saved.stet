@@ -118,8 +118,13 @@ pub fn Evening.unfinished(self, show: Show, in_hand: Int) -> Int? {
 
 pub fn Evening.record(edit self, seed: Int, round: Round) {
   spec name = round.show.name
-  claim @current == round.show and @rounds.get(name) == Moves.of(seed, round)
-  claim @moves(round.show, seed) == Moves.of(seed, round)
+  spec before = (old self).moves(round.show, seed)
+  claim @current == round.show and @rounds.get(name) == @moves(round.show, seed)
+
+  // A tab that's up to date has its round saved just as it is.
+  claim if Moves.of(seed, round).follows(before) {
+    @moves(round.show, seed) == Moves.of(seed, round)
+  }
 
   // Playing one quartet loses nothing that was done with any other.
   claim every show: Show {
@@ -130,13 +135,17 @@ pub fn Evening.record(edit self, seed: Int, round: Round) {
     }
   }
 
-  // Only a chord that has rung sets a record, and a slower one doesn't replace it.
-  claim @fewest_breaths.get(name)
-    == if round.is_sung and round.rings() {
-      some(min(round.clues.size, (old @fewest_breaths).get(name) else round.clues.size))
-    } else {
-      (old @fewest_breaths).get(name)
-    }
+  // Only a first take that has rung sets a record. It counts the breaths of every tab, and a slower
+  // one doesn't replace it.
+  claim {
+    spent = @moves(round.show, seed).blown.size
+    @fewest_breaths.get(name)
+      == if not before.is_sung and round.is_sung and round.rings() {
+        some(min(spent, (old @fewest_breaths).get(name) else spent))
+      } else {
+        (old @fewest_breaths).get(name)
+      }
+  }
 
   claim every other: Text {
     if other != name {
@@ -145,15 +154,23 @@ pub fn Evening.record(edit self, seed: Int, round: Round) {
     }
   }
 
+  saved = @moves(round.show, seed)
+  moves = Moves.of(seed, round).on_top_of(saved)
   if @rounds.get(round.show.name) is some(latest) and latest.seed != seed {
     @earlier[(round.show, latest.seed)] = latest
     @earlier.retain((quartet, _) => quartet != (round.show, seed))
   }
 
   @current = round.show
-  @rounds[round.show.name] = Moves.of(seed, round)
-  if round.is_sung and round.rings() {
-    edit fewest = @fewest_breaths.get_or_insert(round.show.name, round.clues.size)
-    fewest = min(fewest, round.clues.size)
+  @rounds[round.show.name] = moves
+  if not saved.is_sung and round.is_sung and round.rings() {
+    edit fewest = @fewest_breaths.get_or_insert(round.show.name, moves.blown.size)
+    fewest = min(fewest, moves.blown.size)
   }
+}
+
+// Keeps whatever another tab has saved that these moves know nothing of.
+fn Moves.on_top_of(self, saved: Moves) -> Moves {
+  if saved.is_sung { return saved }
+  Moves { ..self, blown: @blown + saved.blown.filter(pipe => not @blown.has(pipe)) }
 }

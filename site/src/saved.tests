@@ -1,7 +1,7 @@
 import ./deduction
 
-fn played(breaths: Int, lead_correction: tuning.Steps) -> Round {
-  var round = Round(:bad_apple, deal(:bad_apple, 1))
+fn played(breaths: Int, lead_correction: tuning.Steps, seed: Int = 1) -> Round {
+  var round = Round(:bad_apple, deal(:bad_apple, seed))
   for note in 4..4 + breaths { expect round.blow(Pipe { note, bend: 1 }) }
   round.correct(:lead, lead_correction)
   round.sing()
@@ -22,6 +22,19 @@ test "only a chord that rings sets a record, and a slower one doesn't replace it
   var evening = Evening {}
   evening.record(1, played(1, -2))
   expect evening.fewest_breaths.is_empty()
-  for breaths in [3, 2, 4] { evening.record(1, played(breaths, 2)) }
+  for (seed, breaths) in [(2, 3), (3, 2), (4, 4)] {
+    evening.record(seed, played(breaths, 0, seed: seed).perfected())
+  }
+
   expect evening.fewest_breaths.get("bad_apple") == 2
+}
+
+test "a tab that's behind sets no record with a second take, or with breaths that it missed" {
+  is_sung = each(false, true)
+  var evening = Evening {}
+  blown: List<Pipe> = [Pipe { note: 6 }, Pipe { note: 4, bend: 1 }]
+  evening.record(1, Moves { seed: 1, blown, is_sung }.replay(:bad_apple))
+  evening.record(1, played(1, 2))
+  expect evening.fewest_breaths.get("bad_apple") == if is_sung { none } else { some(2) }
+  expect evening.moves(:bad_apple, 1).replay(:bad_apple).rings() != is_sung
 }
