@@ -31,6 +31,14 @@ test "a second tab doesn't give back any breaths" {
   expect other.name_of(css(".record")) == "Rung in 2 breaths"
 }
 
+test "a breath in one tab doesn't wipe out the marks that were made in another" {
+  (one, other) = open_twice()
+  one.click("Lead is 2 flat")
+  other.click("Blow")
+  one.reload()
+  expect one.is_checked("Lead is 2 flat")
+}
+
 test "another tab's quartet leaves this one's round alone" {
   (one, other) = open_twice()
   other.visit("/?show=1&quartet=55")
