@@ -124,12 +124,10 @@ test "through a jumble of moves and reloads, two tabs play one round" {
   tabs = [one, other]
   for tab in tabs { tab.set_frame_rate(2) }
 
-  // A mark is the error that the player gives the Lead.
-  var blown = List<(Int, Int)>(), marks = [0, 0], saved_mark = 0, is_sung = false
-  var at = 0
+  // The mark is the error that the player last gave the Lead, in either tab. Nothing else moves it.
+  var blown = List<(Int, Int)>(), mark = 0, is_sung = false
   for step in steps {
-    if step is not :take_the_take { at = rng.below(2) }
-    tab = tabs[at]
+    tab = tabs[rng.below(2)]
     match step {
       :breathe(note, bend) => {
         set_pipe(tab, ["G3", "B3", "D4", "F4"][note], ["1 flat", "true", "1 sharp"][bend + 1])
@@ -138,43 +136,32 @@ test "through a jumble of moves and reloads, two tabs play one round" {
         if is_new and blown.size == 6 { continue }
         tab.click(css("#blow"))
         if is_new { blown.push((note, bend)) }
-        saved_mark = marks[at]
       }
-      :mark_lead(side) => if marks[at] != 2 * side {
-        tab.click("Lead is {words.error(2 * side)}")
-        marks[at] = 2 * side
-        saved_mark = marks[at]
+      :mark_lead(side) => {
+        mark = 2 * side
+        tab.click("Lead is {words.error(mark)}")
       }
       :take_the_take => {
         sing(tab)
-        saved_mark = marks[at]
-        marks.fill(saved_mark)
         is_sung = true
       }
-      :reload | :look_away => {
-        if step is :reload {
-          tab.reload()
-        } else {
-          for title in ["Hide and Seek", "One Bad Apple"] {
-            tab.click(css("[role=tab]", showing: title))
-          }
-        }
-
-        marks[at] = saved_mark
+      :reload => tab.reload()
+      :look_away => for title in ["Hide and Seek", "One Bad Apple"] {
+        tab.click(css("[role=tab]", showing: title))
       }
     }
 
     counts = blown.reversed().map(((note, bend)) => ((if note == 2 { -2 } else { 0 }) - bend).abs())
-    for index, seen in tabs {
+    for seen in tabs {
       expect seen.count(css(".entry")) == blown.size
       for row, count in counts {
         expect seen.name_of(css(".entry:nth-child({row + 1}) .strand"))
           == if count == 0 { "A steady tone" } else { count.with_noun("pulse", "pulses") }
       }
 
-      expect seen.is_checked("Lead is {words.error(marks[index])}")
+      expect seen.is_checked("Lead is {words.error(mark)}")
       expect seen.is_disabled("Lead is 5 flat") == is_sung
-      rings = is_sung and saved_mark == -2
+      rings = is_sung and mark == -2
       expect seen.texts(css("#verdict")).join("")
         == if rings { "It rings!" } else if is_sung { "Still sour" } else { "" }
       expect seen.texts(css(".record")).join("") == if rings { "{blown.size}" } else { "" }
