@@ -43,7 +43,7 @@ A tuning step is a quarter of a hertz, and a breath is four seconds. Every pitch
 
 **There are only so many breaths, and one take.**
 - Proved: a round never has more clues than breaths, never pays for a setting twice, and never refuses a note of the pipe while it's unsung and has a breath left. No move gives a breath back, and none changes a round that's been sung. That includes the moves taken in from another tab. Nor does a save, however far behind its tab is. Only a first take that has rung sets a record, and a slower one doesn't replace it.
-- Only tested: that tabs with the same quartet share its breaths and its take. Each keeps its own marks until then.
+- Only tested: that tabs with the same quartet share its breaths, its marks and its take, and that what's sung is what the tab shows.
 - Proved: saving one quartet loses nothing that was done with any other, so a link to an earlier one finds its breaths spent and its take sung.
 
 **The answer is judged on the four corrections alone.**

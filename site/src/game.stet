@@ -58,13 +58,10 @@ fn save() {
   @evening.change(it => it.record(own_seed, own_round))
 }
 
-// Tabs that have the same quartet share its breaths and its one take. Until that take each keeps
-// its own marks, so that what's sung is what the player sees.
+// Tabs that have the same quartet share its breaths, its marks and its one take.
 fn catch_up() {
   if @round.is_sung { return }
-  var moves = @evening.value.moves(@round.show, @seed)
-  if not moves.is_sung { moves.corrections = @round.corrections }
-  moves.play_on(edit @round)
+  @evening.value.moves(@round.show, @seed).play_on(edit @round)
   if @round.is_sung { @sign = sign_for(@round) }
 }
 
@@ -136,7 +133,10 @@ pub fn correct(singer: Singer, steps: Steps) {
 }
 
 pub fn sing() {
+  // What's sung is what the player sees, even if this tab has slept through other marks.
+  shown = @round.corrections
   check_other_tabs()
+  for singer in Singer.all { @round.correct(singer, shown.steps(singer)) }
   @round.sing()
   save()
   perform(:performance, @round)

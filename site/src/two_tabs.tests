@@ -90,6 +90,15 @@ test "a tab that slept through another show's round can't undo it by turning to 
   expect tab.is_disabled("Lead is 2 flat") == moves.is_sung
 }
 
+test "a tab that slept through other marks sings the ones that it shows" {
+  tab = open_quartet(:bad_apple, 1, Tuning { lead: -2 })
+  tab.click("Lead is 2 flat")
+  save_unheard(tab, Moves { seed: 1, corrections: Tuning { bass: 3 } })
+  sing(tab)
+  tab.reload()
+  expect tab.texts(css("#verdict")) == ["It rings!"]
+}
+
 // A note is a place among the first show's G3, B3, D4 and F4. Only the Lead's D4 is off.
 type Step =
   | breathe(note: Int, bend: Int)
