@@ -108,6 +108,13 @@ test "a quartet that the page has dealt keeps its errors, and New quartet deals 
   }
 }
 
+test "the first chord that a visitor hears is the same after a reload" {
+  tab = open_tab("/")
+  chord = hear_chord(tab)
+  tab.reload()
+  expect hear_chord(tab) == chord
+}
+
 test "leaving in the middle of a breath stops it" {
   tab = open_tab("/")
   tab.click("Blow")
