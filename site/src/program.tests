@@ -108,6 +108,34 @@ test "a quartet that the page has dealt keeps its errors, and New quartet deals 
   }
 }
 
+type Dealing = first_visit | link_to_show | other_show | new_quartet | next_show
+
+test "however a quartet was dealt, its errors are fixed before the player has made a move" {
+  set_time_limit(120s)
+  dealing = each(Dealing.all)
+  tab = open_tab(match dealing {
+    :link_to_show => "/?show=4"
+    :new_quartet | :next_show => "/?show=1&quartet=1"
+    else => "/"
+  })
+
+  tab.set_frame_rate(4)
+  if dealing == :other_show { go_to(tab, "Hide and Seek") }
+  if dealing is :new_quartet | :next_show {
+    tab.click("Lead is 2 flat")
+    sing(tab)
+    tab.click(if dealing == :new_quartet { "New quartet" } else { "Next show" })
+  }
+
+  (title, chord) = (tab.texts(css("#show-title"))[0], hear_chord(tab))
+  expect hear_chord(open_tab("/")) == chord
+  go_to(tab, "The Last Chord")
+  go_to(tab, title)
+  expect hear_chord(tab) == chord
+  tab.reload()
+  expect hear_chord(tab) == chord
+}
+
 test "the first chord that a visitor hears is the same after a reload" {
   tab = open_tab("/")
   chord = hear_chord(tab)
