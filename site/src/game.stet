@@ -46,11 +46,11 @@ fn fresh_seed() -> Int { Random.below(seed_count) }
 
 fn latest_seed(show: Show) -> Int { @evening.value.rounds.get(show.name)?.seed else fresh_seed() }
 
-// Once a link has been followed it's dropped, so that a reload goes to wherever the player has got.
-task leave_link {
-  if router.query("show") is none and linked_seed() is none { return }
+// The first quartet is saved before anyone can hear it, which fixes its errors. Once a link has been
+// followed it's dropped, so that a reload goes to wherever the player has got.
+task settle_in {
   save()
-  router.replace("?")
+  if router.query("show") is not none or linked_seed() is not none { router.replace("?") }
 }
 
 fn save() {
