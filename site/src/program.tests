@@ -1,4 +1,4 @@
-import test_tabs { BrowserTab, css, open_blank_tab, open_tab, wait }
+import test_tabs { BrowserTab, css, open_blank_tab, open_tab, role, wait }
 import ./helpers { FakeSpeaker, blow, open_quartet, sing }
 import ./speaker { Speaker }
 import ./synth { Sound }
@@ -196,4 +196,18 @@ test "a garbled link, garbled storage or full storage doesn't stop the game" {
   tab.visit("/?show=9&quartet={each("soon", "-99999999999999999")}")
   tab.click("Blow")
   expect tab.texts(css(".breaths")) == ["5 breaths left"]
+}
+
+test "the player is told when their round can't be saved, and can still finish it" {
+  tab = open_quartet(:bad_apple, 1, Tuning { lead: -2 })
+  expect tab.count(role(:alert)) == 0
+  tab.set_storage_full(true)
+  blow(tab, "D4")
+  tab.click("Lead is 2 flat")
+  blow(tab, "G3")
+  expect tab.count(role(:alert)) == 1 and tab.has_text(role(:alert), "save")
+  go_to(tab, "Hide and Seek")
+  go_to(tab, "One Bad Apple")
+  sing(tab)
+  expect tab.texts(css("#verdict + p")) == ["All four voices lock, and it took you 2 breaths."]
 }
