@@ -15,7 +15,7 @@ const seed_count = 1_000_000
 pub type Sign = welcome | blend(Pipe) | slide(Round)
 
 live evening =
-  storage.slot("evening", Evening(), shows_notice: false, on.outside_change: catch_up())
+  storage.slot("evening", Evening(), on.outside_change: catch_up())
 
 pub live fewest_breaths = @evening.value.fewest_breaths
 
