@@ -27,6 +27,26 @@ test "the right marks make the chord ring, once the singers have slid into place
   expect Speaker.play.calls[1].args.sound.tones.all(tone => tone.pitch % 233 == 0)
 }
 
+test "a show's bell doesn't give the verdict away while the singers are sliding" {
+  tab = open_quartet(:bad_apple, 1, Tuning { lead: -2 })
+  blow(tab, "D4")
+  tab.click("Lead is 2 flat")
+  tab.click("Sing it!")
+  wait(2s)
+  expect tab.count(css(".record")) == 0
+  wait(1s)
+  expect tab.texts(css(".record")) == ["1"]
+
+  // The old record stays up until the new one is announced.
+  tab.visit("/?show=1&quartet=55")
+  tab.click("Bass is 2 flat")
+  tab.click("Sing it!")
+  wait(2s)
+  expect tab.texts(css(".record")) == ["1"]
+  wait(1s)
+  expect tab.texts(css(".record")) == ["0"]
+}
+
 test "every mark asks its singer, and only him, for the opposite correction" {
   tab = open_tab("/")
   marks: List<Text> = ["♭5", "♭4", "♭3", "♭2", "♭1", "0", "♯1", "♯2", "♯3", "♯4", "♯5"]
