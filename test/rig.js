@@ -86,14 +86,19 @@ window.rig = (() => {
       await runDueTimers();
     },
 
-    // Every element and attribute, with the state that markup doesn't show.
-    snapshot: () =>
-      [
-        document.documentElement.outerHTML.replaceAll("><", ">\n<"),
+    // Every element and attribute, with the state that markup doesn't show. It leaves out the
+    // elements that match `apartFrom`, and all that's in them.
+    snapshot(apartFrom = ":not(*)") {
+      const page = document.documentElement.cloneNode(true);
+      page.querySelectorAll(apartFrom).forEach((element) => element.remove());
+      const elements = all("*").filter((element) => !element.closest(apartFrom));
+      return [
+        page.outerHTML.replaceAll("><", ">\n<"),
         `checked: ${all("input").map((input) => input.checked)}`,
-        `focus: ${all("*").indexOf(document.activeElement)}`,
+        `focus: ${elements.indexOf(document.activeElement)}`,
         `address: ${location.href}`,
-      ].join("\n"),
+      ].join("\n");
+    },
 
     // The left loudspeaker's first seconds since it woke, including what it has yet to play.
     async recording() {

@@ -3,6 +3,7 @@
 
 Each test plays two different quartets side by side, with only breaths that throb alike in both. All
 of the markup has to be the same in the two tabs, at every moment that's sampled, until they sing.
+From then until the verdict, only the graph of their pitches may differ.
 """
 
 import unittest
@@ -21,8 +22,8 @@ def as_mark(error):
 
 
 class Secrecy(PageTest):
-    def assert_same(self):
-        one, other = (tab.snapshot().splitlines() for tab in self.tabs)
+    def assert_same(self, *apart_from):
+        one, other = (tab.snapshot(*apart_from).splitlines() for tab in self.tabs)
         for line, other_line in zip(one, other, strict=True):
             self.assertEqual(line, other_line)
 
@@ -59,9 +60,14 @@ class Secrecy(PageTest):
             self.in_both("wait", 0.32)
         self.in_both("visit", "/")
 
+        # The singers arrive 2.4 seconds into their take.
+        for step, argument in [("click", "Sing it!"), ("wait", 1.2), ("wait", 1.12)]:
+            for tab in self.tabs:
+                getattr(tab, step)(argument)
+            self.assert_same("g:has(> .pitch)")
+
         for tab, errors, verdict in zip(self.tabs, quartets.values(), ["It rings!", "Still sour"]):
-            tab.click("Sing it!")
-            tab.wait(3)
+            tab.wait(0.68)
             self.assertEqual(tab.texts("#verdict"), [verdict])
             self.assertEqual(tab.texts(".truth"), list(map(as_mark, errors)))
 
