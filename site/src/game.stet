@@ -17,8 +17,6 @@ pub type Sign = welcome | blend(Pipe) | slide(Round)
 live evening =
   storage.slot("evening", Evening(), on.outside_change: catch_up())
 
-pub live fewest_breaths = @evening.value.fewest_breaths
-
 pub var seed = linked_seed() else latest_seed(first_show())
 pub var round = @evening.value.moves(first_show(), @seed).replay(first_show())
 pub var pipe = first_pipe(@round.show)
@@ -30,9 +28,13 @@ pub var is_first_hearing = false
 // A link can put a new quartet in the place of one that's under way.
 pub live unfinished = @evening.value.unfinished(@round.show, @seed)
 
-// The verdict is held back until the singers have slid to their new notes.
-pub live has_verdict =
-  @round.is_sung and not (playback.cue is some(:performance) and playback.is_sliding)
+// The verdict is held back until the singers have slid to their new notes, and so is any record.
+live is_in_suspense = playback.cue is some(:performance) and playback.is_sliding
+pub live has_verdict = @round.is_sung and not @is_in_suspense
+
+var records_before_take = Map<Text, Int>()
+pub live fewest_breaths =
+  if @is_in_suspense { @records_before_take } else { @evening.value.fewest_breaths }
 
 // An address such as ?show=2&quartet=17 always deals the same quartet.
 fn linked_seed() -> Int? { router.query("quartet")?.to_int() }
@@ -138,6 +140,7 @@ pub fn sing() {
   check_other_tabs()
   for singer in Singer.all { @round.correct(singer, shown.steps(singer)) }
   @round.sing()
+  @records_before_take = @evening.value.fewest_breaths
   save()
   perform(:performance, @round)
 }
