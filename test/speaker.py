@@ -92,14 +92,14 @@ class Speaker(PageTest):
         for hertz in [196, 245, 293.5, 343]:
             self.assert_sounds(samples, hertz, 3, 7)
 
-    def test_mute_stops_the_finale_and_its_echo_dies_away(self):
+    def test_mute_stops_the_finale_and_its_echo(self):
         self.tab.click("Lead is 2 flat")
         self.tab.click("Sing it!")
         self.tab.wait(1)
         self.tab.click("Mute")
         samples = self.tab.recording()
         self.assertGreater(peak(samples, 0.9, 1), 0.1)
-        self.assertLess(peak(samples, 2.2), SILENCE)
+        self.assertLess(peak(samples, 1.2), SILENCE)
 
     def test_a_new_breath_cuts_off_the_last_and_leaving_the_show_cuts_off_that(self):
         self.tab.click("Blow")
