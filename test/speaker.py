@@ -6,6 +6,7 @@ at 293.5 Hz.
 """
 
 import cmath
+import itertools
 import math
 import unittest
 
@@ -100,6 +101,19 @@ class Speaker(PageTest):
         samples = self.tab.recording()
         self.assertGreater(peak(samples, 0.9, 1), 0.1)
         self.assertLess(peak(samples, 1.2), SILENCE)
+
+    def test_each_way_of_stopping_silences_each_sound_at_once(self):
+        sounds = [["Hear the chord"], ["Blow"], ["Lead is 2 flat", "Sing it!"]]
+        for clicks, stop in itertools.product(sounds, ["Mute", "2Double Trouble"]):
+            with self.subTest(sound=clicks[-1], stop=stop):
+                tab = self.open_quartet(1, 1)
+                for name in clicks:
+                    tab.click(name)
+                tab.wait(1)
+                tab.click(stop)
+                samples = tab.recording()
+                self.assertGreater(peak(samples, 0.9, 1), 0.1)
+                self.assertLess(peak(samples, 1.2), SILENCE)
 
     def test_a_new_breath_cuts_off_the_last_and_leaving_the_show_cuts_off_that(self):
         self.tab.click("Blow")
