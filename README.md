@@ -55,7 +55,7 @@ A tuning step is a quarter of a hertz, and a breath is four seconds. Every pitch
 - Checked on every deal, by checks that are proved to be enough: the pipe can tell the quartet from every other with as many singers off, somebody is at least two steps off, and the chord hasn't just changed key.
 - Only tested: that every show has quartets that pass those checks, and that the page crosses off the right marks. A test follows the hints through every quartet of every show, and each that can be dealt is settled with a breath to spare.
 
-**Mute silences every tab, and a new sound cuts off the last.** This is only tested. The finale's echo takes about a second to die away.
+**Mute silences every tab, and a new sound cuts off the last.** This is only tested.
 
 Nobody has listened to the sound yet. It has only been measured.
 

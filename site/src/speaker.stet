@@ -14,7 +14,6 @@ pub data BrowserSpeaker {}
 
 // A browser allows sound only after a click or a key press, so this is made for the first sound.
 var audio: AudioContext? = none
-var hall: ConvolverNode? = none
 var volume_of_latest: GainNode? = none
 
 pub BrowserSpeaker is Speaker {
@@ -49,17 +48,15 @@ fn start(context: AudioContext, sound: Sound) {
   volume = GainNode(context)
   source.connect(volume)
   volume.connect(context.destination)
-  if sound.has_echo {
-    if @hall is none { @hall = build_hall(context) }
-    if @hall is some(echo) { volume.connect(echo) }
-  }
 
+  // The echo goes through the same volume, so that it stops when the sound is stopped.
+  if sound.has_echo { source.connect(build_hall(context, volume)) }
   source.start()
   @volume_of_latest = volume
 }
 
 // A burst of noise that dies away is how a hall answers a clap.
-fn build_hall(context: AudioContext) -> ConvolverNode {
+fn build_hall(context: AudioContext, output: GainNode) -> ConvolverNode {
   length = (1.5 * context.sample_rate).to_int_clamped()
   response = context.create_buffer(2, length, context.sample_rate)
   var rng = random.new(1)
@@ -74,6 +71,6 @@ fn build_hall(context: AudioContext) -> ConvolverNode {
   echo = ConvolverNode(context, buffer: response)
   volume = GainNode(context, gain: 0.4)
   echo.connect(volume)
-  volume.connect(context.destination)
+  volume.connect(output)
   echo
 }
