@@ -14,8 +14,7 @@ const seed_count = 1_000_000
 // What the sign above the stage is showing.
 pub type Sign = welcome | blend(Pipe) | slide(Round)
 
-live evening =
-  storage.slot("evening", Evening(), on.outside_change: catch_up())
+live evening = storage.slot("evening", Evening(), on.outside_change: catch_up())
 
 pub var seed = linked_seed() else latest_seed(first_show())
 pub var round = @evening.value.moves(first_show(), @seed).replay(first_show())
@@ -33,8 +32,12 @@ live is_in_suspense = playback.cue is some(:performance) and playback.is_sliding
 pub live has_verdict = @round.is_sung and not @is_in_suspense
 
 var records_before_take = Map<Text, Int>()
-pub live fewest_breaths =
-  if @is_in_suspense { @records_before_take } else { @evening.value.fewest_breaths }
+
+pub live fewest_breaths = if @is_in_suspense {
+  @records_before_take
+} else {
+  @evening.value.fewest_breaths
+}
 
 // An address such as ?show=2&quartet=17 always deals the same quartet.
 fn linked_seed() -> Int? { router.query("quartet")?.to_int() }
@@ -48,8 +51,8 @@ fn fresh_seed() -> Int { Random.below(seed_count) }
 
 fn latest_seed(show: Show) -> Int { @evening.value.rounds.get(show.name)?.seed else fresh_seed() }
 
-// The first quartet is saved before anyone can hear it, which fixes its errors. Once a link has been
-// followed it's dropped, so that a reload goes to wherever the player has got.
+// The first quartet is saved before anyone can hear it, which fixes its errors. Once a link has
+// been followed it's dropped, so that a reload goes to wherever the player has got.
 task settle_in {
   save()
   if router.query("show") is not none or linked_seed() is not none { router.replace("?") }
