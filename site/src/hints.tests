@@ -54,6 +54,15 @@ test "a mark is crossed off only when asked for, and once its breath has been he
   expect still_open(tab, "tenor") == ["♭2", "♯2"] and still_open(tab, "bass") == ["0"]
 }
 
+test "a double click on Blow doesn't give the breath's answer before it's heard" {
+  tab = open_quartet(:bad_apple, 1, Tuning { lead: -2 })
+  tab.double_click("Blow")
+  wait(3s)
+  expect tip_shown(tab).starts_with("Pick a singer's note and blow.")
+  wait(2s)
+  expect tip_shown(tab).starts_with("The Bass is in tune.")
+}
+
 test "following the hints settles the last show" {
   tab = open_quartet(:last_chord, 7, Tuning { bass: -3, baritone: 1, lead: -2, tenor: 5 })
   tab.click("Cross off what's ruled out")
