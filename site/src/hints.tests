@@ -63,6 +63,22 @@ test "a double click on Blow doesn't give the breath's answer before it's heard"
   expect tip_shown(tab).starts_with("The Bass is in tune.")
 }
 
+test "no help draws on a breath until it has ended, however often it's begun again" {
+  tab = open_quartet(:bad_apple, 1, Tuning { lead: -2 })
+  tab.click("Cross off what's ruled out")
+  tab.click("Blow")
+  for _ in 0..each(0..3) {
+    wait(3s)
+    tab.click(each("Hear again", "Replay G3, true"))
+  }
+
+  wait(3900ms)
+  expect still_open(tab, "bass").size == 11 and tab.is_disabled("Hint")
+  expect tip_shown(tab).starts_with("Pick a singer's note and blow.")
+  wait(200ms)
+  expect still_open(tab, "bass") == ["0"] and tab.is_enabled("Hint")
+}
+
 test "following the hints settles the last show" {
   tab = open_quartet(:last_chord, 7, Tuning { bass: -3, baritone: 1, lead: -2, tenor: 5 })
   tab.click("Cross off what's ruled out")
