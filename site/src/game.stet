@@ -21,7 +21,7 @@ pub var round = @evening.value.moves(first_show(), @seed).replay(first_show())
 pub var pipe = first_pipe(@round.show)
 pub var sign = sign_for(@round)
 
-// Whether the latest blow spent a breath, as a replay doesn't.
+// Whether the latest blow spent a breath, or began one again that was still on its first hearing.
 pub var is_first_hearing = false
 
 // A link can put a new quartet in the place of one that's under way.
@@ -125,7 +125,7 @@ pub fn blow(setting: Pipe) {
   check_other_tabs()
   is_new = not @round.has_tried(setting)
   if not @round.blow(setting) { return }
-  @is_first_hearing = is_new
+  @is_first_hearing = is_new or (@is_first_hearing and playback.blown == some(setting))
   @sign = :blend(setting)
   save()
   playback.play(:breath(setting), sounds.breath(@round.show, @round.errors, setting))
