@@ -167,6 +167,17 @@ test "a show that has rung keeps its record through a new quartet" {
   expect tab.texts(css(".breaths")) == ["6 breaths left"]
 }
 
+test "the keyboard can find out what the number beside a show's bell means" {
+  tab = open_quartet(:bad_apple, 1, Tuning { lead: -2 })
+  blow(tab, "D4")
+  tab.click("Lead is 2 flat")
+  sing(tab)
+  tab.press_in("New quartet", "enter")
+  expect tab.is_visible("Your best: 1 breath")
+  tab.press_in(css("[role=tab]", showing: "One Bad Apple"), "right")
+  expect tab.count(css(".best")) == 0
+}
+
 test "Next show deals a new quartet if that show's last round is over" {
   tab = open_quartet(:double_trouble, 2, Tuning { lead: 3, tenor: -2 })
   tab.click("Bass is 1 flat")
