@@ -178,6 +178,23 @@ test "the keyboard can find out what the number beside a show's bell means" {
   expect tab.count(css(".best")) == 0
 }
 
+test "no screen keeps any words for a mouse to hover over" {
+  tab = open_quartet(:bad_apple, 1, Tuning { lead: -2 })
+  tab.set_frame_rate(4)
+  always(
+    () => tab.count(css("body [title], svg title")) == 0,
+    () => {
+      blow(tab, "D4")
+      for name in ["Count for me", "Cross off what's ruled out", "Hint", "Lead is 2 flat"] {
+        tab.click(name)
+      }
+
+      sing(tab)
+      for name in ["Challenge a friend", "New quartet", "How to play"] { tab.click(name) }
+    },
+  )
+}
+
 test "Next show deals a new quartet if that show's last round is over" {
   tab = open_quartet(:double_trouble, 2, Tuning { lead: 3, tenor: -2 })
   tab.click("Bass is 1 flat")
