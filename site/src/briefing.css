@@ -1,6 +1,7 @@
 section.paper { gap: 4px; padding-block: 10px 14px; font-size: 0.92rem }
 h2 { outline: none }
 header button { color: var(--faded) }
+.best { display: flex; align-items: center; gap: 4px; color: var(--green); font-size: 0.85rem }
 .tip + .resume { justify-self: start; margin-top: 6px }
 
 /* The room that's kept for the tip stops the pipe from moving as the words change. */

@@ -8,6 +8,12 @@ pub view Briefing() {
   <section class="paper" aria-labelledby="show-title">
     <header>
       <h2 id="show-title" tabindex="-1">{game.round.show.title}</h2>
+      if game.fewest_breaths.get(game.round.show.name) is some(breaths) {
+        <span class="best">
+          <Icon name={icons.bell_ring}/>
+          "Your best: {breaths.with_noun("breath", "breaths")}"
+        </span>
+      }
       <button
         class="ghost small"
         disabled={hints.is_listening or game.round.is_sung}

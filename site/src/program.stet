@@ -19,7 +19,7 @@ pub view Program() {
       <span class="title">{show.title}</span>
       if game.fewest_breaths.get(show.name) is some(breaths) {
         words = "Rung in {breaths.with_noun("breath", "breaths")}"
-        <span class="record" role="img" aria-label={words} title={words}>
+        <span class="record" role="img" aria-label={words}>
           <Icon name={icons.bell_ring}/>
           "{breaths}"
         </span>
