@@ -27,5 +27,16 @@ class HighContrast(PageTest):
     def test_the_note_that_is_about_to_be_blown_shows(self):
         self.assert_stands_out(".note", ":has(:checked)")
 
+    def test_every_choice_on_the_page_shows_and_so_does_the_answer(self):
+        names = self.tab.run("[...document.querySelectorAll('[type=radio]')].map((it) => it.name)")
+        self.tab.click("Lead is 2 sharp")
+        for name in sorted(set(names)):
+            with self.subTest(name):
+                self.assert_stands_out(f"label:has([name={name}])", ":has(:checked)")
+        self.assert_stands_out("[role=tab]", "[aria-selected=true]")
+        self.tab.click("Sing it!")
+        self.tab.wait(3)
+        self.assert_stands_out(".ruler label", ".truth")
+
 
 unittest.main()
