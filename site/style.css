@@ -84,6 +84,9 @@ button.on-night:focus-visible { outline-color: var(--gold) }
   box-shadow: 0 0 0 1px var(--ink);
 }
 
+/* A high-contrast mode would take away the colors and rings that tell these tiles from the rest. */
+.choice:has(:checked), .choice.truth { forced-color-adjust: none }
+
 .choice:has(:focus-visible) { outline: 2px solid var(--red); outline-offset: 2px }
 
 label.switch {
