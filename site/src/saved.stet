@@ -126,6 +126,14 @@ pub fn Evening.record(edit self, seed: Int, round: Round) {
     @moves(round.show, seed) == Moves.of(seed, round)
   }
 
+  // One that's behind still has its breaths and its take saved, unless that's a second take.
+  claim if not before.is_sung {
+    now = @moves(round.show, seed)
+    now.is_sung == round.is_sung
+      and now.corrections == round.corrections
+      and every clue in round.clues { now.blown.has(clue.pipe) }
+  }
+
   // Playing one quartet loses nothing that was done with any other.
   claim every show: Show {
     every other: Int {

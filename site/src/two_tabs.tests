@@ -3,6 +3,7 @@ import random
 import test_tabs { BrowserTab, css, open_tab }
 import ./helpers { FakeSpeaker, blow, open_quartet, set_pipe, sing }
 import ./saved { Evening, Moves }
+import ./shows { Show }
 import ./speaker { Speaker }
 import ./tuning { Tuning }
 import ./words
@@ -57,10 +58,10 @@ test "a breath isn't crossed off early because another tab has blown since" {
   expect one.count(css(".bass .ruled-out")) == 0 and one.count(css(".baritone .ruled-out")) == 10
 }
 
-// Saves a round of the first show as another tab would, while this one is asleep.
-fn save_unheard(tab: BrowserTab, moves: Moves) {
+// Saves a round as another tab would, while this one is asleep.
+fn save_unheard(tab: BrowserTab, moves: Moves, show: Show = :bad_apple) {
   var evening = json.decode<Evening>(tab.stored(:local, "evening") else panic("nothing is saved"))
-  evening.record(moves.seed, moves.replay(:bad_apple))
+  evening.record(moves.seed, moves.replay(show))
   tab.store(:local, "evening", json.encode(evening), is_heard: false)
 }
 
@@ -88,6 +89,22 @@ test "a tab that slept through another show's round can't undo it by turning to 
   tab.reload()
   expect tab.count(css(".entry")) == 1 and tab.is_checked("Lead is 2 sharp")
   expect tab.is_disabled("Lead is 2 flat") == moves.is_sung
+}
+
+test "a tab that slept through another round's marks finds them when it takes that round up" {
+  (button, show) =
+    each(("Next show", Show.double_trouble), ("Resume an unfinished quartet", Show.bad_apple))
+
+  tab = open_tab("/?show={show.number()}&quartet=2")
+  tab.click("Bass is 1 flat")
+  tab.visit("/?show=1&quartet=1")
+  tab.click("Lead is 2 flat")
+  sing(tab)
+  save_unheard(tab, Moves { seed: 2, corrections: Tuning { tenor: 4 } }, show: show)
+  save_unheard(tab, Moves { seed: 1 })
+  tab.click(button)
+  tab.reload()
+  expect tab.is_checked("Tenor is 4 flat") and tab.is_checked("Bass is in tune")
 }
 
 test "a tab that slept through other marks sings the ones that it shows" {
