@@ -10,6 +10,14 @@ It's a web page that synthesizes its own sound, written in Stet. Stet's pages ar
     stet prove
     stet release        # writes the site to site/dist
 
+## Questions for the owner
+
+1. **Do all throbs have to be slow enough to count, or only those at the pipe's notes?** Only those are. In most quartets some pair of higher overtones churns faster, at up to 17.5 pulses a second. They're faint during a breath, and are part of what makes the whole chord sour. Slowing them all would rule out over half of the first show's quartets, and about nine in ten of the later ones.
+2. **May the sign tell more than the notebook?** It draws the blend that's really heard, whose shape depends on whether two singers are on the same side of the pipe. The counts don't say that, and the help doesn't use it. The alternative is to draw only the separate throbs.
+3. **Is it all right that a determined player can find the answer?** They can sing a link in a private window, or run the code on its seed. Only a server could prevent that.
+4. **Should each tab keep its own place?** A reload goes to the show and quartet that were last played in any tab. The tab's own round is kept, under its show or the button that resumes it.
+5. **Should New quartet always have new errors?** It draws afresh, so about one time in 32 the first show repeats itself.
+
 ## How to play
 
 1. Choose a note and **blow**. Each pulse is one step between the pipe and a singer.
@@ -26,7 +34,7 @@ A tuning step is a quarter of a hertz, and a breath is four seconds. Every pitch
 **Each singer's error is a fixed whole number of steps.**
 - Proved: it's from 5 flat to 5 sharp, and no move in a round changes it. Every clue stays true of those errors. A round that's saved with its own seed comes back exactly as it was.
 - Checked by the compiler: the page can start a round only by replaying moves.
-- Only tested: that the page saves each round with the right seed, and reads it back from the browser.
+- Only tested: that the page saves each round with the right seed as soon as it's dealt, and reads it back from the browser.
 
 **The drawn pulses match the synthesized frequencies.**
 - Proved: a breath's tones are the pipe and each singer's eight harmonics, and they hold their pitches for four seconds. Its counts are exactly the distances from the pipe's tone to the tones that are less than 25 Hz from it, and there's at least one. Against a true pipe, sharp and flat give the same count. The chord has the singers' pitches as they are, and the finale's tones start there and end where the corrections send them.
@@ -36,15 +44,20 @@ A tuning step is a quarter of a hertz, and a breath is four seconds. Every pitch
 - Proved: none against the pipe has more than 16 pulses, which is four a second.
 - Checked on every deal, by a check that's proved to be enough: two singers who share one of the pipe's notes throb no faster than that against each other. Higher overtones, which the pipe can't reach, may churn faster.
 
-**Until they sing, the page shows nothing of the errors beyond the breaths, and never whose throb is whose.**
+**Until they sing, the page shows nothing of the errors beyond what the breaths sound like, and never whose throb is whose.**
 - Proved: a breath's counts are listed slowest first, whoever makes them.
-- Only tested: all the rest. In each show, test/secrecy.py plays two quartets that throb alike side by side, with hints and help, and all of their markup has to agree at each moment that it samples.
+- Only tested: all the rest. In each show, test/secrecy.py plays two quartets side by side, with hints and help, on breaths that have the same counts and the same blend in both. All of their markup has to agree at each moment that it samples. From the take to the verdict, only the graph of their pitches may differ.
 - This is about what's shown. The sound has every singer's real pitch in it, and the seed in a link or in storage gives the answer to anyone who runs the code.
 
 **There are only so many breaths, and one take.**
-- Proved: a round never has more clues than breaths, never pays for a setting twice, and never refuses a note of the pipe while it's unsung and has a breath left. No move gives a breath back, and none changes a round that's been sung. That includes the moves taken in from another tab. Nor does a save, however far behind its tab is. Only a first take that has rung sets a record, and a slower one doesn't replace it.
+- Proved: a round never has more clues than breaths, never pays for a setting twice, and never refuses a note of the pipe while it's unsung and has a breath left. No move gives a breath back, and none changes a round that's been sung. That includes the moves taken in from another tab.
+- Proved: no save gives a breath back or changes a take, however far behind its tab is. Only a first take that has rung sets a record, and a slower one doesn't replace it.
 - Only tested: that tabs with the same quartet share its breaths, its marks and its take, and that what's sung is what the tab shows.
-- Proved: saving one quartet loses nothing that was done with any other, so a link to an earlier one finds its breaths spent and its take sung.
+
+**Nothing that the player has done is lost.**
+- Proved: saving one quartet changes nothing that's saved of any other.
+- Only tested: that a link to an earlier quartet finds it as it was left, that every unfinished round is offered again, that a tab that has slept doesn't save old marks, and that the player is told when a save fails.
+- Each round takes about 200 bytes and none is ever dropped, so a browser has room for some 25,000. If two tabs save within a few milliseconds of each other, the browser may lose one save.
 
 **The answer is judged on the four corrections alone.**
 - Proved: a round rings exactly when each correction undoes its singer's error, which is exactly when all four end on their true notes. So four singers who are all off in proportion are still wrong.
@@ -56,6 +69,8 @@ A tuning step is a quarter of a hertz, and a breath is four seconds. Every pitch
 - Only tested: that every show has quartets that pass those checks, and that the page crosses off the right marks. A test follows the hints through every quartet of every show, and each that can be dealt is settled with a breath to spare.
 
 **Mute silences every tab, and a new sound cuts off the last.** This is only tested.
+
+**The choices show in a high-contrast mode, and nothing is told only to a hovering mouse.** This is only tested.
 
 Nobody has listened to the sound yet. It has only been measured.
 
