@@ -10,22 +10,15 @@ It's a web page that synthesizes its own sound, written in Stet. Stet's pages ar
     stet prove
     stet release        # writes the site to site/dist
 
-## Questions for the owner
-
-1. **Do all throbs have to be slow enough to count, or only those at the pipe's notes?** Only those are. In most quartets some pair of higher overtones churns faster, at up to 17.5 pulses a second. They're faint during a breath, and are part of what makes the whole chord sour. Slowing them all would rule out over half of the first show's quartets, and about nine in ten of the later ones.
-2. **May the sign tell more than the notebook?** It draws the blend that's really heard, whose shape depends on whether two singers are on the same side of the pipe. The counts don't say that, and the help doesn't use it. The alternative is to draw only the separate throbs.
-3. **Is it all right that a determined player can find the answer?** They can sing a link in a private window, or run the code on its seed. Only a server could prevent that.
-4. **Should each tab keep its own place?** A reload goes to the show and quartet that were last played in any tab. The tab's own round is kept, under its show or the button that resumes it.
-5. **Should New quartet always have new errors?** It draws afresh, so about one time in 32 the first show repeats itself.
-
 ## How to play
 
 1. Choose a note and **blow**. Each pulse is one step between the pipe and a singer.
 2. Sharp and flat throb alike, so **bend** the pipe and blow again. Fewer pulses means that you moved toward him.
 3. An overtone such as "Bass ×2" multiplies his error. Singers who share a note each make a throb, and you aren't told whose is whose.
-4. **Mark** who's off, and **sing**. There's one take, but you can hear the chord in tune either way.
+4. **Pencil** in whatever a singer might be, and **check your working**. That costs no breath.
+5. **Mark** who's off, and **sing**. There's one take, but you can hear the chord in tune either way. A sour take is explained.
 
-There are five shows, from one sour singer to four who can only be heard together. Each allows 5 to 8 breaths, and hearing one again is free. If you want help, the page will count for you, cross off what's ruled out, or suggest the next breath. The browser remembers every round, and the fewest breaths in which each show has rung. If a friend's link interrupts a round, a button offers to resume it.
+There are five shows, from one sour singer to four who can only be heard together. Each allows 5 to 8 breaths, and hearing one again is free. If you want help, the page will count for you, cross off what's ruled out, or suggest the next breath. The browser remembers every round, and the fewest breaths in which each show has rung. If a friend's link interrupts a round, a button offers to resume it. A reload goes to the show and quartet that were last played in any tab. New quartet draws afresh, so it may repeat the errors, which in the first show is about one time in 32.
 
 ## The rules that it keeps
 
@@ -40,14 +33,15 @@ A tuning step is a quarter of a hertz, and a breath is four seconds. Every pitch
 - Proved: a breath's tones are the pipe and each singer's eight harmonics, and they hold their pitches for four seconds. Its counts are exactly the distances from the pipe's tone to the tones that are less than 25 Hz from it, and there's at least one. Against a true pipe, sharp and flat give the same count. The chord has the singers' pitches as they are, and the finale's tones start there and end where the corrections send them.
 - Only tested: how loud each tone is, making the samples, playing them and drawing them. The tests measure the samples for every setting of every pipe, and read back the beads for every count from 0 to 16. test/speaker.py records what Chromium's Web Audio puts out in the first show, and checks its pitches, and that it swells when the beads do.
 
-**The throbs are slow enough to count.**
+**The throbs at the pipe's notes are slow enough to count.**
 - Proved: none against the pipe has more than 16 pulses, which is four a second.
-- Checked on every deal, by a check that's proved to be enough: two singers who share one of the pipe's notes throb no faster than that against each other. Higher overtones, which the pipe can't reach, may churn faster.
+- Checked on every deal, by a check that's proved to be enough: two singers who share one of the pipe's notes throb no faster than that against each other. Higher overtones, which the pipe can't reach, may churn faster, at up to 17.5 pulses a second.
 
 **Until they sing, the page shows nothing of the errors beyond what the breaths sound like, and never whose throb is whose.**
 - Proved: a breath's counts are listed slowest first, whoever makes them.
 - Only tested: all the rest. In each show, test/secrecy.py plays two quartets side by side, with hints and help, on breaths that have the same counts and the same blend in both. All of their markup has to agree at each moment that it samples. From the take to the verdict, only the graph of their pitches may differ.
-- This is about what's shown. The sound has every singer's real pitch in it, and the seed in a link or in storage gives the answer to anyone who runs the code.
+- The sign draws the blend that's really heard, whose shape depends on whether two singers are on the same side of the pipe. The counts don't say that, and the help doesn't use it.
+- This is about what's shown, and a determined player may find the answer. The sound has every singer's real pitch in it, a link can be sung in a private window, and its seed gives the answer to anyone who runs the code.
 
 **There are only so many breaths, and one take.**
 - Proved: a round never has more clues than breaths, never pays for a setting twice, and never refuses a note of the pipe while it's unsung and has a breath left. No move gives a breath back, and none changes a round that's been sung. That includes the moves taken in from another tab.
@@ -67,6 +61,14 @@ A tuning step is a quarter of a hertz, and a breath is four seconds. Every pitch
 - Proved: as many singers are off as the show says. Their real errors are never among those that the clues rule out, and are always among those that the notebook offers for a breath that meets them.
 - Checked on every deal, by checks that are proved to be enough: the pipe can tell the quartet from every other with as many singers off, somebody is at least two steps off, and the chord hasn't just changed key.
 - Only tested: that every show has quartets that pass those checks, and that the page crosses off the right marks. A test follows the hints through every quartet of every show, and each that can be dealt is settled with a breath to spare.
+
+**The notebook offers an error only if the note's other singers could then make the remaining throbs.** It ignores other breaths, and how many are off.
+
+**Pencil marks never affect what's sung or how it's judged, and none is lost.** They belong to their quartet, are shared between tabs, and are enough to make a round unfinished. A tab that has slept doesn't undo another's. Pencilling and choosing never change each other. After the take they stay, and can't be changed.
+
+**The check knows only what's been heard, and every reason that it gives is true.** A mark is possible if some quartet has it that fits the breaths and the number of singers off. For each singer with pencil marks, the check names the fewest breaths that rule out each impossible one, taking the earliest among equally few. It says whether a possible mark is missing, but not which or how many. It's unavailable with nothing pencilled, during a breath's first hearing and after the take. Its report goes when a pencil mark changes, a breath is spent, the take is sung or the quartet changes.
+
+**Every sour take is explained, with the verdict and no sooner.** The explanation is the earliest breath that the marks contradict, or else that they have the wrong number of singers off, or else the first untried setting that would have told them from the truth. Settings go from the lowest note up, and on each note true, flat, sharp.
 
 **Mute silences every tab, and a new sound cuts off the last.** This is only tested.
 
