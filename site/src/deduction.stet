@@ -28,7 +28,8 @@ pub fn could_be(possible: [Tuning], singer: Singer, error: Steps) -> Bool {
   possible.any(errors => errors.steps(singer) == error)
 }
 
-// The errors that would have this singer make one of the clue's throbs.
+// The errors that would have this singer make one of the clue's throbs, and leave the rest for the
+// note's other singers to make. It doesn't matter here how many are off.
 pub fn errors_that_explain(show: Show, singer: Singer, clue: Clue) -> List<Steps> {
   // The notebook never leaves a singer's real error out of those that it offers.
   claim every errors: Tuning {
@@ -39,9 +40,49 @@ pub fn errors_that_explain(show: Show, singer: Singer, clue: Clue) -> List<Steps
     }
   }
 
+  // Nor does it offer one that the same breath rules out.
+  claim every error in result {
+    any errors: Tuning {
+      errors.steps(singer) == error and reading(show, errors, clue.pipe) == clue.counts
+    }
+  }
+
+  errors_to_try(show, singer, clue).filter(error => can_explain(show, singer, error, clue))
+}
+
+// The errors with which this singer makes no throb that the clue lacks.
+fn errors_to_try(show: Show, singer: Singer, clue: Clue) -> List<Steps> {
+  claim every errors: Tuning {
+    if reading(show, errors, clue.pipe) == clue.counts { result.has(errors.steps(singer)) }
+  }
+
   all_steps.filter(error => {
-    pulses.pulses(show, singer, error, clue.pipe) is some(count) and clue.counts.has(count)
+    count = pulses.pulses(show, singer, error, clue.pipe) else return true
+    clue.counts.has(count)
   })
+}
+
+fn can_explain(show: Show, singer: Singer, error: Steps, clue: Clue) -> Bool {
+  claim result == any errors: Tuning {
+    errors.steps(singer) == error and reading(show, errors, clue.pipe) == clue.counts
+  }
+
+  basses = if singer == :bass { [error] } else { errors_to_try(show, :bass, clue) }
+  baritones = if singer == :baritone { [error] } else { errors_to_try(show, :baritone, clue) }
+  leads = if singer == :lead { [error] } else { errors_to_try(show, :lead, clue) }
+  tenors = if singer == :tenor { [error] } else { errors_to_try(show, :tenor, clue) }
+  for bass in basses {
+    for baritone in baritones {
+      for lead in leads {
+        for tenor in tenors {
+          errors = Tuning { bass, baritone, lead, tenor }
+          if reading(show, errors, clue.pipe) == clue.counts { return true }
+        }
+      }
+    }
+  }
+
+  false
 }
 
 pub fn pipe_settings(show: Show) -> List<Pipe> {

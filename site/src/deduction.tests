@@ -17,3 +17,21 @@ test "the best pipe tells the possibilities apart, and there's none once it's se
     == some(Pipe { note: 6, bend: -1 })
   expect best_pipe(:bad_apple, [Tuning { lead: -3 }]) is none
 }
+
+test "every reading of every setting is explained by just the errors that could make it" {
+  set_time_limit(120s)
+  show = each(Show.all)
+  for pipe in pipe_settings(show) {
+    var makers = Map<List<Int>, List<Tuning>>()
+    for errors in all_tunings() {
+      makers.get_or_insert(reading(show, errors, pipe), []).push(errors)
+    }
+
+    for counts, quartets in makers {
+      for singer in pulses.singers_on(show, pipe.note) {
+        expect errors_that_explain(show, singer, Clue { pipe, counts })
+          == all_steps.filter(error => quartets.any(errors => errors.steps(singer) == error))
+      }
+    }
+  }
+}

@@ -46,10 +46,17 @@ test "overlapping singers get a strand each, slowest first" {
   blow(tab, "A4", "1 flat")
   expect [1, 2, 3].map(strand => beads(tab, strand)) == [3, 6, 8]
   tab.click("Check my count of A4, 1 flat")
-  expect tab.texts(css(".meaning")) == [
-    "3, 6 and 8 pulses. Bass is 3 flat. Baritone is 2 flat or 1 sharp."
-      + " Tenor is 4 flat, 2 sharp or 5 sharp.",
-  ]
+  expect tab.texts(css(".meaning"))
+    == ["3, 6 and 8 pulses. Bass is 3 flat. Baritone is 2 flat or 1 sharp. Tenor is 5 sharp."]
+}
+
+test "the count offers no error that its own breath rules out, but ignores all else" {
+  tab = open_quartet(:last_chord, 7, Tuning { bass: -3, baritone: 1, lead: -2, tenor: 5 })
+  for (note, bend) in [("D4", "true"), ("A4", "true"), ("A4", "1 sharp")] { blow(tab, note, bend) }
+  tab.click("Count for me")
+  expect tab.texts(css(".meaning"))[0]
+    == "1, 4 and 10 pulses. Bass is 3 flat. Baritone is in tune or 1 sharp."
+      + " Tenor is 3 flat or 5 sharp."
 }
 
 test "every count from 0 to 16 is drawn, numbered and sounded" {
