@@ -49,7 +49,7 @@ spec fn is_countable(show: Show, errors: Tuning, note: Int) -> Bool {
   }
 }
 
-spec fn throb_alike(show: Show, one: Tuning, other: Tuning) -> Bool {
+pub spec fn throb_alike(show: Show, one: Tuning, other: Tuning) -> Bool {
   every pipe: Pipe {
     if show.pipe_notes().has(pipe.note) { reading(show, one, pipe) == reading(show, other, pipe) }
   }

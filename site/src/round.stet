@@ -94,13 +94,20 @@ pub fn Round.sing(edit self) {
   @is_sung = true
 }
 
+// The errors that the player has marked, which are those that their corrections would undo.
+pub fn Round.marks(self) -> Tuning {
+  claim every singer: Singer { result.steps(singer) == -@corrections.steps(singer) }
+
+  opposite(@corrections)
+}
+
 // How far off a singer still is, once he has followed his correction.
 pub fn Round.miss(self, singer: Singer) -> Int {
   @errors.steps(singer) + @corrections.steps(singer)
 }
 
 pub fn Round.rings(self) -> Bool {
-  claim result == (@corrections == right_corrections(@errors))
+  claim result == (@corrections == opposite(@errors))
 
   // No chord is said to ring while someone is off his note, or to be sour while nobody is.
   claim result == every singer: Singer {
@@ -115,15 +122,15 @@ pub fn Round.rings(self) -> Bool {
 pub fn Round.perfected(self) -> Round {
   claim result.rings() and result.show == @show and result.errors == @errors
 
-  Round { ..self, corrections: right_corrections(@errors) }
+  Round { ..self, corrections: opposite(@errors) }
 }
 
-fn right_corrections(errors: Tuning) -> Tuning {
+fn opposite(steps: Tuning) -> Tuning {
   Tuning {
-    bass: -errors.bass,
-    baritone: -errors.baritone,
-    lead: -errors.lead,
-    tenor: -errors.tenor,
+    bass: -steps.bass,
+    baritone: -steps.baritone,
+    lead: -steps.lead,
+    tenor: -steps.tenor,
   }
 }
 

@@ -8,6 +8,8 @@ li :global(svg) { flex: none; color: var(--green); stroke-width: 3.5 }
 .missed { font-weight: 600 }
 .missed :global(svg) { color: var(--red) }
 
+.looking-back { padding: 8px 12px; border-radius: 8px; background: var(--paper-shade) }
+
 footer { display: flex; flex-wrap: wrap; gap: 8px; margin-top: 4px }
 
 @keyframes arrive { from { opacity: 0; transform: translateY(10px) } }

@@ -3,6 +3,7 @@ import icons { Icon }
 import ./briefing { Resume, focus_briefing }
 import ./challenge { Challenge }
 import ./game
+import ./hindsight
 import ./shows { Show }
 import ./tuning { Singer }
 import ./words
@@ -28,6 +29,12 @@ pub view Verdict() {
         </li>
       }
     </ul>
+    if hindsight.slip(game.round) is some(slip) {
+      <p class="looking-back">
+        <strong>"Looking back: "</strong>
+        <span>{words.looking_back(game.round.show, slip)}</span>
+      </p>
+    }
     <footer>
       if @next is some(show) {
         <button

@@ -1,4 +1,4 @@
-import test_tabs { css, open_tab, wait }
+import test_tabs { BrowserTab, css, open_blank_tab, open_tab, wait }
 import ./deal { deal }
 import ./helpers { FakeSpeaker, blow, open_quartet, sing }
 import ./speaker { Speaker }
@@ -126,4 +126,58 @@ test "ringing the last of the five shows earns a bow" {
     expect tab.is_visible("You've made all five shows ring. Take a bow!") == is_last
     expect tab.is_visible("Next show") != is_last
   }
+}
+
+fn looking_back(tab: BrowserTab) -> List<Text> { tab.texts(css(".looking-back span")) }
+
+test "a sour take names the breath that its marks contradict, from the verdict on" {
+  tab = open_quartet(:last_chord, 7, Tuning { bass: -3, baritone: 1, lead: -2, tenor: 5 })
+  for (note, bend) in [("D4", "true"), ("A4", "true"), ("A4", "1 sharp")] { blow(tab, note, bend) }
+  for mark in ["Bass is 3 flat", "Baritone is 1 flat", "Lead is 2 flat", "Tenor is 5 sharp"] {
+    tab.click(mark)
+  }
+
+  always(() => looking_back(tab).size == tab.count(css("#verdict")), () => sing(tab))
+  expected: List<Text> = [
+    "At A4 1 sharp your marks would have given 3, 4 and 10 pulses, but you heard 1, 4 and 10 pulses.",
+  ]
+
+  expect looking_back(tab) == expected
+  tab.click("Hear it in tune")
+  expect looking_back(tab) == expected
+  tab.reload()
+  expect looking_back(tab) == expected
+  tab.click("New quartet")
+  expect looking_back(tab).is_empty()
+  tab.visit("/?show=5&quartet=7")
+  expect looking_back(tab) == expected
+}
+
+test "sour marks that fit every breath are shown the setting that would have told" {
+  tab = open_quartet(:bad_apple, 1, Tuning { lead: -2 })
+  blow(tab, "D4")
+  tab.click("Lead is 2 sharp")
+  sing(tab)
+  expect looking_back(tab) == [
+    "Your marks fit every breath, but D4 1 flat would have told them from the truth:"
+      + " 3 pulses for your marks, and 1 pulse for the real quartet.",
+  ]
+}
+
+test "sour marks with the wrong number of singers off are told both numbers" {
+  tab = open_quartet(:bad_apple, 1, Tuning { lead: -2 })
+  blow(tab, "D4")
+  tab.click("Bass is 1 sharp")
+  tab.click("Lead is 2 flat")
+  sing(tab)
+  expect looking_back(tab) == ["Your marks have 2 singers off, and this show has 1."]
+}
+
+test "a sour take that was saved before there was any looking back is explained" {
+  tab = open_blank_tab()
+  moves = `{"seed":1,"blown":[{"note":6,"bend":1}],"corrections":{"lead":-2},"is_sung":true}`
+  tab.store(:local, "evening", "\{\"rounds\":\{\"bad_apple\":{moves}\}\}")
+  tab.visit("/")
+  expect looking_back(tab)
+    == ["At D4 1 sharp your marks would have given 1 pulse, but you heard 3 pulses."]
 }

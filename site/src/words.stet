@@ -1,5 +1,6 @@
 // How the page puts pitches and pulses into words.
 import ./deduction { Clue }
+import ./hindsight { Slip }
 import ./pulses { Bend, Pipe, harmonic_on, pipe_pitch, singers_on }
 import ./round { Round }
 import ./shows { Show }
@@ -38,6 +39,16 @@ pub fn pipe(show: Show, setting: Pipe) -> Text {
   "{note_name(show, setting.note)}, {bend(setting.bend)}"
 }
 
+// A setting as it's named in a sentence, where a comma would be confusing.
+fn breath(show: Show, setting: Pipe) -> Text {
+  "{note_name(show, setting.note)} {bend(setting.bend)}"
+}
+
+fn tally(counts: [Int]) -> Text {
+  noun = if counts == [1] { "pulse" } else { "pulses" }
+  "{list(counts.map(count => "{count}"), "and")} {noun}"
+}
+
 // A singer, and which of his harmonics is on this note if it's an overtone.
 pub fn voice(show: Show, singer: Singer, note: Int) -> Text {
   match harmonic_on(show, singer, note) {
@@ -48,14 +59,12 @@ pub fn voice(show: Show, singer: Singer, note: Int) -> Text {
 
 // What one breath says by itself, without the help of any other.
 pub fn meaning(show: Show, clue: Clue) -> Text {
-  tally = list(clue.counts.map(count => "{count}"), "and")
-  noun = if clue.counts == [1] { "pulse" } else { "pulses" }
   options = singers_on(show, clue.pipe.note).map(singer => {
     errors = deduction.errors_that_explain(show, singer, clue).map(error)
     "{singer.label} is {list(errors, "or")}."
   })
 
-  "{tally} {noun}. {options.join(" ")}"
+  "{tally(clue.counts)}. {options.join(" ")}"
 }
 
 pub fn summary(round: Round) -> Text {
@@ -71,6 +80,20 @@ pub fn outcome(round: Round, singer: Singer) -> Text {
   before = "{singer.label} was {error(round.errors.steps(singer))}"
   if round.corrections.steps(singer) == 0 { return "{before}, and still is." }
   "{before}, went {correction(round.corrections.steps(singer))}, and is {error(round.miss(singer))}."
+}
+
+pub fn looking_back(show: Show, slip: Slip) -> Text {
+  match slip {
+    :against_a_breath(found) =>
+      "At {breath(show, found.pipe)} your marks would have given {tally(found.marked)}, "
+        + "but you heard {tally(found.real)}."
+    :wrong_number_off(count) =>
+      "Your marks have {count.with_noun("singer", "singers")} off, "
+        + "and this show has {show.off_count}."
+    :never_tried(found) =>
+      "Your marks fit every breath, but {breath(show, found.pipe)} would have told them from the "
+        + "truth: {tally(found.marked)} for your marks, and {tally(found.real)} for the real quartet."
+  }
 }
 
 // Joins phrases as in "this, that or the other".
