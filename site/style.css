@@ -51,7 +51,7 @@ button.on-night:focus-visible { outline-color: var(--gold) }
 .paper h2 { margin: 0 auto 0 0; font: 700 1.05rem var(--font-heading); letter-spacing: 0 }
 .paper p { margin: 0 }
 
-/* A radio button that's drawn as a tile. The input itself lies unseen over the whole of it. */
+/* A radio button or a checkbox that's drawn as a tile. The input lies unseen over all of it. */
 .choice {
   position: relative;
   display: flex;
@@ -78,14 +78,14 @@ button.on-night:focus-visible { outline-color: var(--gold) }
 
 .choice:has(:enabled):hover { border-color: var(--ink) }
 
-.choice:has(:checked) {
+.choice.chosen {
   border-color: var(--ink);
   background: #f8d988;
   box-shadow: 0 0 0 1px var(--ink);
 }
 
 /* A high-contrast mode would take away the colors and rings that tell these tiles from the rest. */
-.choice:has(:checked), .choice.truth { forced-color-adjust: none }
+.choice.chosen, .choice.truth { forced-color-adjust: none }
 
 .choice:has(:focus-visible) { outline: 2px solid var(--red); outline-offset: 2px }
 

@@ -59,7 +59,7 @@ view Page() {
           }
           <Notebook key={game.seed}/>
         </div>
-        <div class="answer"><Corrections/></div>
+        <div class="answer"><Corrections key={game.seed}/></div>
       </tabs.Panel>
     </main>
     <toasts.ToastList/>

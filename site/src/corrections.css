@@ -13,7 +13,7 @@
 .choice { height: 34px; font-size: 0.85rem; white-space: nowrap }
 .choice:nth-child(6) { background: var(--paper-shade) }
 
-.choice:has(:checked) {
+.choice.chosen {
   border-color: var(--voice);
   color: white;
   background: var(--voice);
@@ -21,9 +21,35 @@
 }
 
 .choice:has(:disabled) { opacity: 1 }
-.ruled-out:not(:has(:checked)) { border-color: transparent; color: #a39678; background: none }
+.ruled-out:not(.chosen) { border-color: transparent; color: #a39678; background: none }
 .ruled-out span { text-decoration: line-through 1.5px }
 .choice.truth { z-index: 1; box-shadow: inset 0 0 0 1.5px var(--paper), 0 0 0 3px #17a05e }
+
+/* A dashed edge and a pencil, which don't rely on color and show on any other kind of mark. */
+.pencilled::before {
+  content: "";
+  position: absolute;
+  inset: -1px;
+  border: 2px dashed var(--ink);
+  border-radius: inherit;
+  pointer-events: none;
+}
+
+.pencilled :global(svg) {
+  position: absolute;
+  top: -4px;
+  right: -2px;
+  box-sizing: border-box;
+  width: 15px;
+  height: 15px;
+  padding: 2px;
+  border-radius: 50%;
+  color: white;
+  background: var(--ink);
+  stroke-width: 2.5;
+  pointer-events: none;
+  forced-color-adjust: none;
+}
 
 .correction { font-size: 0.85rem; font-weight: 600; text-align: end }
 

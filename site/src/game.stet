@@ -1,6 +1,7 @@
 // The round that's being played, and the things that the player can do in it.
 import router
 import storage
+import ./pencil { Candidate, PencilMarks }
 import ./playback
 import ./pulses { Bend, Pipe, singers_on }
 import ./round { Round }
@@ -15,6 +16,7 @@ const seed_count = 1_000_000
 pub type Sign = welcome | blend(Pipe) | slide(Round)
 
 live evening = storage.slot("evening", Evening(), on.outside_change: catch_up())
+live pencil_marks = storage.slot("pencil marks", PencilMarks())
 
 pub var seed = linked_seed() else latest_seed(first_show())
 pub var round = @evening.value.moves(first_show(), @seed).replay(first_show())
@@ -24,8 +26,10 @@ pub var sign = sign_for(@round)
 // Whether the latest blow spent a breath, or began one again that was still on its first hearing.
 pub var is_first_hearing = false
 
+pub live pencilled = @pencil_marks.value.of(@round.show, @seed)
+
 // A link can put a new quartet in the place of one that's under way.
-pub live unfinished = @evening.value.unfinished(@round.show, @seed)
+pub live unfinished = @evening.value.unfinished(@round.show, @seed, @pencil_marks.value)
 
 // The verdict is held back until the singers have slid to their new notes, and so is any record.
 live is_in_suspense = playback.cue is some(:performance) and playback.is_sliding
@@ -71,7 +75,10 @@ fn catch_up() {
 }
 
 // A tab that the browser had put to sleep may not have been told what the others did.
-fn check_other_tabs() { @evening.read_again() }
+fn check_other_tabs() {
+  @evening.read_again()
+  @pencil_marks.read_again()
+}
 
 fn first_pipe(show: Show) -> Pipe { Pipe { note: show.pipe_notes()[0] } }
 
@@ -84,7 +91,10 @@ pub fn go_to(show: Show) {
   if show != @round.show { begin(show, latest_seed(show)) }
 }
 
-pub fn new_quartet() { begin(@round.show, fresh_seed()) }
+pub fn new_quartet() {
+  check_other_tabs()
+  begin(@round.show, fresh_seed())
+}
 
 pub fn resume() {
   check_other_tabs()
@@ -134,6 +144,15 @@ pub fn blow(setting: Pipe) {
 pub fn correct(singer: Singer, steps: Steps) {
   check_other_tabs()
   @round.correct(singer, steps)
+  save()
+}
+
+pub fn set_pencil(mark: Candidate, is_pencilled: Bool) {
+  check_other_tabs()
+  (own_seed, own_round) = (@seed, @round)
+  @pencil_marks.change(it => it.set(own_seed, own_round, mark, is_pencilled))
+
+  // This is now the quartet that was played last.
   save()
 }
 

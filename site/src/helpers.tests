@@ -3,7 +3,7 @@ import ./deal { deal }
 import ./shows { Show }
 import ./speaker { Speaker }
 import ./synth { Sound }
-import ./tuning { Tuning }
+import ./tuning { Singer, Tuning }
 
 pub data FakeSpeaker {}
 
@@ -45,4 +45,17 @@ pub fn drawn_levels(tab: BrowserTab, polygon: Str, height: F64) -> List<F64> {
 pub fn sing(tab: BrowserTab) {
   tab.click("Sing it!")
   wait(3s)
+}
+
+// Presses each of these marks with the pencil, which rubs out one that's there, and puts it down.
+pub fn pencil_in(tab: BrowserTab, marks: [Text]) {
+  tab.click("Use the pencil")
+  for mark in marks { tab.click("Pencil {mark}") }
+  tab.click("Use the pencil")
+}
+
+pub fn pencilled(tab: BrowserTab) -> List<Text> {
+  Singer.all.flat_map(singer => {
+    tab.texts(css(".ruler.{singer.name} .pencilled")).map(mark => "{singer.label} {mark}")
+  })
 }

@@ -15,7 +15,7 @@ pub view PitchPipe() {
     </header>
     <div class="choices" role="radiogroup" aria-label="Note">
       for note in @show.pipe_notes() {
-        <label class="choice note">
+        <label class="choice note" class.chosen={game.pipe.note == note}>
           <input
             type="radio"
             name="note"
@@ -31,7 +31,7 @@ pub view PitchPipe() {
       <span id="bend-title">"Bend"</span>
       <div class="choices" role="radiogroup" aria-labelledby="bend-title">
         for bend in bends {
-          <label class="choice">
+          <label class="choice" class.chosen={game.pipe.bend == bend}>
             <input
               type="radio"
               name="bend"

@@ -1,6 +1,7 @@
 // What the browser keeps between visits.
 import json { Json }
 import ./deal { deal }
+import ./pencil { Candidate, PencilMarks }
 import ./pulses { Pipe }
 import ./round { Round }
 import ./shows { Show }
@@ -22,8 +23,9 @@ pub fn Moves.of(seed: Int, round: Round) -> Moves {
   Moves { seed, blown, corrections: round.corrections, is_sung: round.is_sung }
 }
 
-fn Moves.is_under_way(self) -> Bool {
-  not @is_sung and (not @blown.is_empty() or @corrections.off_count() > 0)
+fn Moves.is_under_way(self, pencilled: [Candidate]) -> Bool {
+  not @is_sung
+    and (not @blown.is_empty() or @corrections.off_count() > 0 or not pencilled.is_empty())
 }
 
 pub fn Moves.replay(self, show: Show) -> Round {
@@ -106,11 +108,17 @@ pub fn Evening.moves(self, show: Show, seed: Int) -> Moves {
 }
 
 // The seed of the show's round that was left unfinished longest ago, apart from the one in hand.
-pub fn Evening.unfinished(self, show: Show, in_hand: Int) -> Int? {
-  claim if result is some(seed) { seed != in_hand and @moves(show, seed).is_under_way() }
+pub fn Evening.unfinished(self, show: Show, in_hand: Int, marks: PencilMarks) -> Int? {
+  claim if result is some(seed) {
+    seed != in_hand and @moves(show, seed).is_under_way(marks.of(show, seed))
+  }
 
   for (its_show, seed), _ in @earlier {
-    if its_show == show and seed != in_hand and @moves(show, seed).is_under_way() { return seed }
+    if its_show == show
+        and seed != in_hand
+        and @moves(show, seed).is_under_way(marks.of(show, seed)) {
+      return seed
+    }
   }
 
   none

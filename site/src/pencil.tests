@@ -1,0 +1,114 @@
+import test_tabs { css, open_tab, role }
+import ./helpers { FakeSpeaker, blow, open_quartet, pencil_in, pencilled, sing }
+import ./speaker { Speaker }
+import ./tuning { Tuning }
+import ./words
+
+with test_tabs, Speaker = FakeSpeaker {}
+
+const resume = "Resume an unfinished quartet"
+
+test "each of the 44 marks can be pencilled in and rubbed out, and none is chosen by that" {
+  set_time_limit(120s)
+  tab = open_tab("/")
+  tab.click("Use the pencil")
+  names = Singer.all.flat_map(
+    singer => tuning.all_steps.map(error => "{singer.label} {words.error(error)}")
+  )
+
+  for done, name in names {
+    tab.click("Pencil {name}")
+    expect tab.is_checked("Pencil {name}") and tab.count(css(".pencilled")) == done + 1
+  }
+
+  expect pencilled(tab).size == 44 and tab.texts(css(".ruler .chosen")) == ["0", "0", "0", "0"]
+  for done, name in names {
+    tab.click("Pencil {name}")
+    expect not tab.is_checked("Pencil {name}") and tab.count(css(".pencilled")) == 43 - done
+  }
+}
+
+test "pencilling and choosing leave each other alone, even on one mark" {
+  tab = open_quartet(:bad_apple, 1, Tuning { lead: -2 })
+  tab.click("Lead is 2 flat")
+  pencil_in(tab, ["Lead 2 flat", "Lead 2 sharp"])
+  expect tab.is_checked("Lead is 2 flat")
+  tab.click("Lead is 2 sharp")
+  tab.click("Lead is 1 sharp")
+  expect pencilled(tab) == ["Lead ♭2", "Lead ♯2"]
+  pencil_in(tab, ["Lead 1 sharp", "Lead 1 sharp"])
+  expect tab.is_checked("Lead is 1 sharp") and pencilled(tab) == ["Lead ♭2", "Lead ♯2"]
+}
+
+test "pencil marks aren't sung, and stay as they are after the take" {
+  tab = open_quartet(:bad_apple, 1, Tuning { lead: -2 })
+  pencil_in(tab, ["Lead 2 sharp", "Tenor 4 flat"])
+  expect tab.is_disabled("Sing it!")
+  tab.click("Lead is 2 flat")
+  if each(false, true) { tab.click("Use the pencil") }
+  sing(tab)
+  for _ in 0..2 {
+    expect tab.texts(css("#verdict, #verdict + p, .looking-back"))
+      == ["It rings!", "All four voices lock, and it took you 0 breaths."]
+    expect pencilled(tab) == ["Lead ♯2", "Tenor ♭4"]
+    expect tab.is_disabled("Use the pencil") and tab.count(css(".ruler input:enabled")) == 0
+    tab.reload()
+  }
+}
+
+test "pencil marks stay with their own quartet, and a new one starts with the pencil down" {
+  tab = open_quartet(:bad_apple, 1, Tuning { lead: -2 })
+  pencil_in(tab, ["Lead in tune"])
+  tab.visit("/?show=2&quartet=1")
+  expect pencilled(tab).is_empty()
+  tab.click(css("[role=tab]", showing: "One Bad Apple"))
+  tab.click("Bass is 1 flat")
+  tab.click("Use the pencil")
+  sing(tab)
+  tab.click("New quartet")
+  expect pencilled(tab).is_empty() and not tab.is_checked("Use the pencil")
+  expect not tab.is_visible(resume)
+  tab.visit("/?show=1&quartet=1")
+  expect pencilled(tab) == ["Lead 0"]
+}
+
+test "two tabs share their pencil marks, which are enough to make a round unfinished" {
+  (one, other) = (open_tab("/?show=4&quartet=7"), open_tab("/?show=4&quartet=7"))
+  pencil_in(one, ["Bass 3 flat"])
+  pencil_in(other, ["Tenor 5 sharp"])
+  both: List<Text> = ["Bass ♭3", "Tenor ♯5"]
+  expect pencilled(one) == both and pencilled(other) == both
+  one.visit("/?show=4&quartet=8")
+  expect pencilled(one).is_empty() and pencilled(other) == both
+  one.click(resume)
+  expect pencilled(one) == both
+
+  // With its marks rubbed out, there's nothing to go back to.
+  pencil_in(other, ["Bass 3 flat", "Tenor 5 sharp"])
+  one.visit("/?show=4&quartet=8")
+  expect not one.is_visible(resume)
+}
+
+test "a reload goes to the quartet that was last pencilled in" {
+  (one, other) = (open_tab("/?show=4&quartet=7"), open_tab("/?show=2&quartet=8"))
+  pencil_in(one, ["Bass 3 flat"])
+  other.reload()
+  expect pencilled(other) == ["Bass ♭3"]
+}
+
+test "an older version of the page can't drop the pencil marks by saving its evening" {
+  tab = open_quartet(:bad_apple, 1, Tuning { lead: -2 })
+  pencil_in(tab, ["Lead 2 sharp"])
+  tab.store(:local, "evening", `{"rounds":{"bad_apple":{"seed":1,"blown":[{"note":6}]}}}`)
+  tab.reload()
+  expect pencilled(tab) == ["Lead ♯2"] and tab.count(css(".entry")) == 1
+}
+
+test "the player is told when pencil marks can't be saved, and can go on using them" {
+  tab = open_quartet(:bad_apple, 1, Tuning { lead: -2 })
+  tab.set_storage_full(true)
+  pencil_in(tab, ["Lead 2 sharp", "Lead 2 flat"])
+  expect tab.count(role(:alert)) == 1 and tab.has_text(role(:alert), "save")
+  blow(tab, "D4")
+  expect pencilled(tab) == ["Lead ♭2", "Lead ♯2"] and tab.count(role(:alert)) == 1
+}
