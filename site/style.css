@@ -87,6 +87,11 @@ button.on-night:focus-visible { outline-color: var(--gold) }
 /* A high-contrast mode would take away the colors and rings that tell these tiles from the rest. */
 .choice.chosen, .choice.truth { forced-color-adjust: none }
 
+/* Unless such a tile's own color changes, Chromium leaves its text in a dark theme's white. */
+@media (forced-colors: active) {
+  .choice:where(.chosen, .truth) { color: black }
+}
+
 .choice:has(:focus-visible) { outline: 2px solid var(--red); outline-offset: 2px }
 
 label.switch {

@@ -26,11 +26,13 @@
 .choice.truth { z-index: 1; box-shadow: inset 0 0 0 1.5px var(--paper), 0 0 0 3px #17a05e }
 
 /* A dashed edge and a pencil, which don't rely on color and show on any other kind of mark. */
+.choice.pencilled { border-width: 0 }
+
 .pencilled::before {
   content: "";
   position: absolute;
-  inset: -1px;
-  border: 2px dashed var(--ink);
+  inset: 0;
+  border: 2px dashed;
   border-radius: inherit;
   pointer-events: none;
 }
@@ -46,6 +48,7 @@
   border-radius: 50%;
   color: white;
   background: var(--ink);
+  box-shadow: 0 0 0 1px white;
   stroke-width: 2.5;
   pointer-events: none;
   forced-color-adjust: none;

@@ -1,11 +1,12 @@
 // Where the player marks how far off each singer is. The correction is the opposite of that mark.
 import icons { Icon }
+import widgets/list_keys
 import ./deduction { could_be }
 import ./game
 import ./hints
 import ./pencil { Candidate }
 import ./preferences
-import ./tuning { Singer, Steps, all_steps }
+import ./tuning { Singer, Steps, all_steps, max_error }
 import ./words
 
 pub view Corrections() {
@@ -60,34 +61,73 @@ pub view Corrections() {
   </section>
 }
 
+// With the pencil, a ruler is still one stop for Tab, and the arrows move along it.
 view Ruler(singer: Singer, is_pencilling: Bool) {
-  <div class="ruler {singer.name}" role={if is_pencilling { "group" } else { "radiogroup" }} aria-label={singer.label}>
+  var place: Size = max_error
+
+  fn move_along(move: list_keys.Move) {
+    next = list_keys.item_after(move, @place, all_steps.size, :wrap, _ => true) else return
+    Window.focus(pencil_id(singer, all_steps[next]))
+  }
+
+  <div
+    class="ruler {singer.name}"
+    role={if is_pencilling { "toolbar" } else { "radiogroup" }}
+    aria-label={singer.label}
+    on.keydown={
+      if is_pencilling and list_keys.move_for(event.key, :row) is some(move) {
+        event.prevent_default()
+        move_along(move)
+      }
+    }
+  >
     <strong>{singer.label}</strong>
     <div class="marks">
-      for error in all_steps { <Mark singer={singer} error={error} is_pencilling={is_pencilling}/> }
+      for index, error in all_steps key index {
+        <Mark singer={singer} error={error} is_pencilling={is_pencilling} is_tab_stop={index == @place} on.reach={@place = index}/>
+      }
     </div>
     <span class="correction">{words.correction(game.round.corrections.steps(singer))}</span>
   </div>
 }
 
-view Mark(singer: Singer, error: Steps, is_pencilling: Bool) {
+fn pencil_id(singer: Singer, error: Steps) -> HtmlName { "pencil-{singer.name}-{error}" }
+
+view Mark(singer: Singer, error: Steps, is_pencilling: Bool, is_tab_stop: Bool, on.reach) {
   live is_chosen = game.round.corrections.steps(singer) == -error
   live is_pencilled = game.pencilled.has(Candidate { singer, error })
   live is_ruled_out = preferences.crosses_off and not could_be(hints.possible, singer, error)
+  live is_true = game.has_verdict and game.round.errors.steps(singer) == error
+
+  // A screen reader is told all that the tile shows, besides whether its own input is checked.
+  live description = {
+    states = [
+      ("Chosen", is_pencilling and @is_chosen),
+      ("Pencilled", not is_pencilling and @is_pencilled),
+      ("Ruled out", @is_ruled_out),
+      ("Where he really was", @is_true),
+    ]
+
+    shown = states.filter_map(((state, applies)) => if applies { state } else { none })
+    if shown.is_empty() { none } else { some(shown.join(". ")) }
+  }
 
   <label
     class="choice"
     class.chosen={@is_chosen}
     class.pencilled={@is_pencilled}
     class.ruled-out={@is_ruled_out}
-    class.truth={game.has_verdict and game.round.errors.steps(singer) == error}
+    class.truth={@is_true}
   >
     if is_pencilling {
       <input
         type="checkbox"
+        id={pencil_id(singer, error)}
+        tabindex={if is_tab_stop { 0 } else { -1 }}
         aria-label="Pencil {singer.label} {words.error(error)}"
-        aria-description={if @is_ruled_out { "Ruled out" }}
+        aria-description={@description}
         checked={@is_pencilled}
+        on.focus={on.reach()}
         on.change={game.set_pencil(Candidate { singer, error }, checked)}
       />
     } else {
@@ -95,7 +135,7 @@ view Mark(singer: Singer, error: Steps, is_pencilling: Bool) {
         type="radio"
         name={singer.name}
         aria-label="{singer.label} is {words.error(error)}"
-        aria-description={if @is_ruled_out { "Ruled out" }}
+        aria-description={@description}
         checked={@is_chosen}
         disabled={game.round.is_sung}
         on.change={game.correct(singer, -error)}

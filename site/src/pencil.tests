@@ -1,4 +1,4 @@
-import test_tabs { css, open_tab, role }
+import test_tabs { BrowserTab, css, open_blank_tab, open_tab, role }
 import ./helpers { FakeSpeaker, blow, open_quartet, pencil_in, pencilled, sing }
 import ./speaker { Speaker }
 import ./tuning { Tuning }
@@ -111,4 +111,57 @@ test "the player is told when pencil marks can't be saved, and can go on using t
   expect tab.count(role(:alert)) == 1 and tab.has_text(role(:alert), "save")
   blow(tab, "D4")
   expect pencilled(tab) == ["Lead ♭2", "Lead ♯2"] and tab.count(role(:alert)) == 1
+}
+
+test "the keyboard goes along a ruler by the arrows, and to the next by Tab" {
+  tab = open_quartet(:bad_apple, 1, Tuning { lead: -2 })
+  tab.press_in("Use the pencil", "space")
+  for key in ["tab", "tab", "left", "space", "left", "space", "tab", "end", "space", "right"] {
+    tab.press(key)
+  }
+
+  expect tab.is_focused("Pencil Baritone 5 flat")
+  expect pencilled(tab) == ["Bass ♭2", "Bass ♭1", "Baritone ♯5"]
+  for key in ["shift+tab", "space"] { tab.press(key) }
+  expect pencilled(tab) == ["Bass ♭1", "Baritone ♯5"]
+  expect tab.texts(css(".ruler .chosen")) == ["0", "0", "0", "0"]
+}
+
+test "a finger can pencil a mark in and rub it out on a phone" {
+  tab = open_blank_tab()
+  tab.add_touch_screen()
+  tab.resize(340, 600)
+  tab.visit("/?show=1&quartet=1")
+  tab.tap("Use the pencil")
+  for mark in ["Lead 5 sharp", "Lead 4 sharp", "Lead 3 sharp", "Lead 4 sharp"] {
+    tab.tap("Pencil {mark}")
+  }
+
+  expect pencilled(tab) == ["Lead ♯3", "Lead ♯5"]
+  expect not tab.overflows_horizontally(css("html, .paper"))
+}
+
+fn descriptions(tab: BrowserTab, names: [Text]) -> List<Text> {
+  names.map(name => tab.attribute(name, "aria-description") else "")
+}
+
+test "a screen reader can tell pencilled from chosen, crossed off and true" {
+  tab = open_quartet(:bad_apple, 1, Tuning { lead: -2 })
+  blow(tab, "D4")
+  tab.click("Cross off what's ruled out")
+  tab.click("Lead is 2 sharp")
+  pencil_in(tab, ["Lead 2 flat", "Lead 1 flat"])
+  errors: List<Text> = ["2 flat", "1 flat", "in tune", "2 sharp"]
+  radios = errors.map(error => "Lead is {error}")
+  expect descriptions(tab, radios) == ["Pencilled", "Pencilled. Ruled out", "Ruled out", ""]
+  expect radios.map(name => tab.is_checked(name)) == [false, false, false, true]
+
+  tab.click("Use the pencil")
+  boxes = errors.map(error => "Pencil Lead {error}")
+  expect descriptions(tab, boxes) == ["", "Ruled out", "Ruled out", "Chosen"]
+  expect boxes.map(name => tab.is_checked(name)) == [true, true, false, false]
+
+  sing(tab)
+  expect descriptions(tab, radios)
+    == ["Pencilled. Where he really was", "Pencilled. Ruled out", "Ruled out", ""]
 }
