@@ -1,7 +1,8 @@
 import json
 import random
 import test_tabs { BrowserTab, css, open_tab }
-import ./helpers { FakeSpeaker, blow, open_quartet, set_pipe, sing }
+import ./helpers { FakeSpeaker, blow, open_quartet, pencil_in, pencilled, set_pipe, sing }
+import ./pencil { Candidate, PencilMarks }
 import ./saved { Evening, Moves }
 import ./shows { Show }
 import ./speaker { Speaker }
@@ -116,10 +117,50 @@ test "a tab that slept through other marks sings the ones that it shows" {
   expect tab.texts(css("#verdict")) == ["It rings!"]
 }
 
+// Changes a pencil mark of the first show's quartet 1 as another tab would, while this one is
+// asleep.
+fn pencil_unheard(tab: BrowserTab, mark: Candidate, is_pencilled: Bool) {
+  var marks = json.decode<PencilMarks>(tab.stored(:local, "pencil marks") else "\{\}")
+  marks.set(1, Moves { seed: 1 }.replay(:bad_apple), mark, is_pencilled)
+  tab.store(:local, "pencil marks", json.encode(marks), is_heard: false)
+}
+
+test "a tab that slept doesn't undo another's pencilling or rubbing out, whatever it does first" {
+  tab = open_quartet(:bad_apple, 1, Tuning { lead: -2 })
+  tab.click("Lead is 2 flat")
+  pencil_in(tab, ["Bass 1 flat", "Lead 2 sharp"])
+  pencil_unheard(tab, Candidate { singer: :bass, error: -1 }, false)
+  pencil_unheard(tab, Candidate { singer: :tenor, error: 5 }, true)
+  match each("pencil", "look away", "Sing it!", "Blow", "Bass is 1 flat") {
+    // The other tab has already made both of these changes, and neither is toggled back.
+    "pencil" => pencil_in(tab, [each("Tenor 5 sharp", "Bass 1 flat")])
+    "look away" => for title in ["Hide and Seek", "One Bad Apple"] {
+      tab.click(css("[role=tab]", showing: title))
+    }
+    button => tab.click(button)
+  }
+
+  expect pencilled(tab) == ["Lead ♯2", "Tenor ♯5"]
+  tab.reload()
+  expect pencilled(tab) == ["Lead ♯2", "Tenor ♯5"]
+}
+
+test "a tab that slept through the take can't change the pencil marks" {
+  tab = open_quartet(:bad_apple, 1, Tuning { lead: -2 })
+  pencil_in(tab, ["Lead 2 sharp"])
+  tab.click("Use the pencil")
+  save_unheard(tab, Moves { seed: 1, corrections: Tuning { lead: -2 }, is_sung: true })
+  tab.click(each("Pencil Lead 2 sharp", "Pencil Bass 1 flat"))
+  expect pencilled(tab) == ["Lead ♯2"] and tab.texts(css("#verdict")) == ["Still sour"]
+  tab.reload()
+  expect pencilled(tab) == ["Lead ♯2"]
+}
+
 // A note is a place among the first show's G3, B3, D4 and F4. Only the Lead's D4 is off.
 type Step =
   | breathe(note: Int, bend: Int)
   | mark_lead(side: Int)
+  | pencil_lead(error: Int)
   | take_the_take
   | reload
   | look_away
@@ -139,6 +180,10 @@ test "through a jumble of moves and reloads, two tabs play one round" {
   seed = each(0..6)
   var rng = random.new(seed)
   var steps = List.filled_by(5 + 3 * seed, _ => any_step(edit rng))
+  for _ in 0..4 {
+    steps.insert(rng.below(steps.size), :pencil_lead(rng.between(1, 3)))
+  }
+
   steps.extend([
     :mark_lead(if seed % 2 == 0 { -1 } else { 1 }),
     :take_the_take,
@@ -151,7 +196,7 @@ test "through a jumble of moves and reloads, two tabs play one round" {
   for tab in tabs { tab.set_frame_rate(2) }
 
   // The mark is the error that the player last gave the Lead, in either tab. Nothing else moves it.
-  var blown = List<(Int, Int)>(), mark = 0, is_sung = false
+  var blown = List<(Int, Int)>(), mark = 0, is_sung = false, candidates = Set<Int>()
   for step in steps {
     tab = tabs[rng.below(2)]
     match step {
@@ -166,6 +211,14 @@ test "through a jumble of moves and reloads, two tabs play one round" {
       :mark_lead(side) => {
         mark = 2 * side
         tab.click("Lead is {words.error(mark)}")
+      }
+      :pencil_lead(error) => {
+        pencil_in(tab, ["Lead {error} sharp"])
+        if candidates.has(error) {
+          _ = candidates.swap_remove(error)
+        } else {
+          candidates.add(error)
+        }
       }
       :take_the_take => {
         sing(tab)
@@ -186,6 +239,8 @@ test "through a jumble of moves and reloads, two tabs play one round" {
       }
 
       expect seen.is_checked("Lead is {words.error(mark)}")
+      expect pencilled(seen)
+        == [1, 2, 3].filter(error => candidates.has(error)).map(error => "Lead ♯{error}")
       expect seen.is_disabled("Lead is 5 flat") == is_sung
       rings = is_sung and mark == -2
       expect seen.texts(css("#verdict")).join("")
