@@ -43,11 +43,21 @@ class Secrecy(PageTest):
         self.assert_same()
         self.in_both("click", "Hear the chord")
         self.watch_a_sound()
+
+        # Each quartet's real errors are pencilled in both tabs, and so is 3 flat.
+        self.in_both("click", "Use the pencil")
+        for singer, *errors in zip(SINGERS, *quartets.values()):
+            for error in sorted({*errors, -3}):
+                self.in_both("click", f"Pencil {singer} {in_words(error)}")
+        self.in_both("click", "Use the pencil")
+
         for number, (note, bend) in enumerate(breaths):
             self.in_both("click", "Hint")
             self.in_both("set_pipe", note, bend)
             self.in_both("click", "Blow")
             self.watch_a_sound()
+            self.in_both("click", "Check my working")
+            self.assertGreaterEqual(len(self.tabs[0].texts("#report li")), 4)
             if number == 0:
                 self.in_both("click", "Count for me")
                 self.in_both("click", "Cross off what's ruled out")

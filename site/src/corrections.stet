@@ -6,6 +6,7 @@ import ./game
 import ./hints
 import ./pencil { Candidate }
 import ./preferences
+import ./report { Report }
 import ./tuning { Singer, Steps, all_steps, max_error }
 import ./words
 
@@ -41,6 +42,7 @@ pub view Corrections() {
     <div class="rulers">
       for singer in Singer.all { <Ruler singer={singer} is_pencilling={@is_pencilling}/> }
     </div>
+    <Report/>
     <footer>
       <p>
         if game.has_verdict {

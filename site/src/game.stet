@@ -75,7 +75,7 @@ fn catch_up() {
 }
 
 // A tab that the browser had put to sleep may not have been told what the others did.
-fn check_other_tabs() {
+pub fn check_other_tabs() {
   @evening.read_again()
   @pencil_marks.read_again()
 }

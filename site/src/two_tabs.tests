@@ -156,6 +156,15 @@ test "a tab that slept through the take can't change the pencil marks" {
   expect pencilled(tab) == ["Lead ♯2"]
 }
 
+test "a tab that slept checks the working as it now stands" {
+  tab = open_quartet(:bad_apple, 1, Tuning { lead: -2 })
+  pencil_in(tab, ["Lead 2 sharp"])
+  save_unheard(tab, Moves { seed: 1, blown: [pulses.Pipe { note: 6 }] })
+  pencil_unheard(tab, Candidate { singer: :lead, error: -2 }, true)
+  tab.click("Check my working")
+  expect tab.texts(css("#report li")) == ["Your working for the Lead is right."]
+}
+
 // A note is a place among the first show's G3, B3, D4 and F4. Only the Lead's D4 is off.
 type Step =
   | breathe(note: Int, bend: Int)

@@ -5,6 +5,7 @@ import ./pulses { Bend, Pipe, harmonic_on, pipe_pitch, singers_on }
 import ./round { Round }
 import ./shows { Show }
 import ./tuning { Singer, hertz }
+import ./working { Finding }
 
 const note_names: List<Text> = ["C", "D♭", "D", "E♭", "E", "F", "G♭", "G", "A♭", "A", "B♭", "B"]
 
@@ -65,6 +66,36 @@ pub fn meaning(show: Show, clue: Clue) -> Text {
   })
 
   "{tally(clue.counts)}. {options.join(" ")}"
+}
+
+pub fn grounds(show: Show) -> Text {
+  "Going by what you've heard, with {show.off_count.with_noun("singer", "singers")} off:"
+}
+
+// What the check says of one singer. Marks that are ruled out for the same reason share a sentence.
+pub fn finding(show: Show, found: Finding) -> List<Text> {
+  name = found.singer.label
+  var by_reason = Map<Text, List<Text>>()
+  for wrong in found.impossible {
+    by_reason.get_or_insert(reason(show, wrong.breaths), []).push(error(wrong.error))
+  }
+
+  var sentences = List<Text>()
+  for why, errors in by_reason { sentences.push("The {name} can't be {list(errors, "or")}: {why}.") }
+  if found.is_missing_a_mark {
+    sentences.push("At least one possible mark for the {name} isn't pencilled in.")
+  }
+
+  if sentences.is_empty() { ["Your working for the {name} is right."] } else { sentences }
+}
+
+fn reason(show: Show, breaths: [Clue]) -> Text {
+  names = list(breaths.map(clue => breath(show, clue.pipe)), "and")
+  match breaths.size {
+    0 => "all four are off"
+    1 => "{names} alone rules that out"
+    else => "{names} together rule that out"
+  }
 }
 
 pub fn summary(round: Round) -> Text {
