@@ -39,6 +39,16 @@ pub view Guide(on.close) {
         "and the notebook draws those slowest first, without names."
       </li>
       <li>
+        <strong>"Pencil in your working. "</strong>
+        "Switch on “Use the pencil” and press each mark that a singer might be, or press it again "
+        "to rub it out. Pencil marks are never sung, so switch it off to choose."
+      </li>
+      <li>
+        <strong>"Check it, for no breath. "</strong>
+        "“Check my working” says which pencil marks your breaths rule out and why, and whether "
+        "you've left out one that's possible. It knows only what you've heard."
+      </li>
+      <li>
         <strong>"Mark who's off, and sing. "</strong>
         "Nobody is more than {max_error} steps off. Get all four right and the chord rings."
       </li>

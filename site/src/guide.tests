@@ -20,3 +20,11 @@ test "the example shows and sounds its singer's pulses, and costs no breath" {
   expect tab.count(role(:dialog)) == 0 and Speaker.stop.calls.size == stops + 1
   expect tab.texts(css(".breaths")) == ["6 breaths left"]
 }
+
+test "the guide explains the pencil and the check, by the names of their controls" {
+  tab = open_tab("/")
+  names = ["Use the pencil", "Check my working"]
+  expect names.all(name => tab.is_visible(name))
+  tab.click("How to play")
+  expect names.all(name => tab.has_text(role(:dialog), "“{name}”"))
+}
