@@ -86,7 +86,13 @@ view Ruler(singer: Singer, is_pencilling: Bool) {
     <strong>{singer.label}</strong>
     <div class="marks">
       for index, error in all_steps key index {
-        <Mark singer={singer} error={error} is_pencilling={is_pencilling} is_tab_stop={index == @place} on.reach={@place = index}/>
+        <Mark
+          singer={singer}
+          error={error}
+          is_pencilling={is_pencilling}
+          is_tab_stop={index == @place}
+          on.reach={@place = index}
+        />
       }
     </div>
     <span class="correction">{words.correction(game.round.corrections.steps(singer))}</span>

@@ -33,10 +33,12 @@ pub fn could_be(possible: [Tuning], singer: Singer, error: Steps) -> Bool {
 pub fn errors_that_explain(show: Show, singer: Singer, clue: Clue) -> List<Steps> {
   // The notebook never leaves a singer's real error out of those that it offers.
   claim every errors: Tuning {
-    if show.pipe_notes().has(clue.pipe.note)
-        and clue.counts == reading(show, errors, clue.pipe)
-        and clue.pipe.note % show.note_of(singer) == 0 {
-      result.has(errors.steps(singer))
+    if reading(show, errors, clue.pipe) returns counts {
+      if show.pipe_notes().has(clue.pipe.note)
+          and clue.counts == counts
+          and clue.pipe.note % show.note_of(singer) == 0 {
+        result.has(errors.steps(singer))
+      }
     }
   }
 
@@ -47,42 +49,14 @@ pub fn errors_that_explain(show: Show, singer: Singer, clue: Clue) -> List<Steps
     }
   }
 
-  errors_to_try(show, singer, clue).filter(error => can_explain(show, singer, error, clue))
+  // His own throb is tried first, which spares most of the readings.
+  tunings = all_tunings().filter(errors => has_his_throb(show, singer, errors.steps(singer), clue))
+  quartets = tunings.filter(errors => reading(show, errors, clue.pipe) == clue.counts)
+  all_steps.filter(error => could_be(quartets, singer, error))
 }
 
-// The errors with which this singer makes no throb that the clue lacks.
-fn errors_to_try(show: Show, singer: Singer, clue: Clue) -> List<Steps> {
-  claim every errors: Tuning {
-    if reading(show, errors, clue.pipe) == clue.counts { result.has(errors.steps(singer)) }
-  }
-
-  all_steps.filter(error => {
-    count = pulses.pulses(show, singer, error, clue.pipe) else return true
-    clue.counts.has(count)
-  })
-}
-
-fn can_explain(show: Show, singer: Singer, error: Steps, clue: Clue) -> Bool {
-  claim result == any errors: Tuning {
-    errors.steps(singer) == error and reading(show, errors, clue.pipe) == clue.counts
-  }
-
-  basses = if singer == :bass { [error] } else { errors_to_try(show, :bass, clue) }
-  baritones = if singer == :baritone { [error] } else { errors_to_try(show, :baritone, clue) }
-  leads = if singer == :lead { [error] } else { errors_to_try(show, :lead, clue) }
-  tenors = if singer == :tenor { [error] } else { errors_to_try(show, :tenor, clue) }
-  for bass in basses {
-    for baritone in baritones {
-      for lead in leads {
-        for tenor in tenors {
-          errors = Tuning { bass, baritone, lead, tenor }
-          if reading(show, errors, clue.pipe) == clue.counts { return true }
-        }
-      }
-    }
-  }
-
-  false
+fn has_his_throb(show: Show, singer: Singer, error: Steps, clue: Clue) -> Bool {
+  pulses.pulses(show, singer, error, clue.pipe) is some(count) and clue.counts.has(count)
 }
 
 pub fn pipe_settings(show: Show) -> List<Pipe> {

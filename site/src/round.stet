@@ -126,12 +126,7 @@ pub fn Round.perfected(self) -> Round {
 }
 
 fn opposite(steps: Tuning) -> Tuning {
-  Tuning {
-    bass: -steps.bass,
-    baritone: -steps.baritone,
-    lead: -steps.lead,
-    tenor: -steps.tenor,
-  }
+  Tuning { bass: -steps.bass, baritone: -steps.baritone, lead: -steps.lead, tenor: -steps.tenor }
 }
 
 // Help that crosses off marks never crosses off a right one, whichever breaths have been heard.

@@ -81,7 +81,10 @@ pub fn finding(show: Show, found: Finding) -> List<Text> {
   }
 
   var sentences = List<Text>()
-  for why, errors in by_reason { sentences.push("The {name} can't be {list(errors, "or")}: {why}.") }
+  for why, errors in by_reason {
+    sentences.push("The {name} can't be {list(errors, "or")}: {why}.")
+  }
+
   if found.is_missing_a_mark {
     sentences.push("At least one possible mark for the {name} isn't pencilled in.")
   }
@@ -118,9 +121,8 @@ pub fn looking_back(show: Show, slip: Slip) -> Text {
     :against_a_breath(found) =>
       "At {breath(show, found.pipe)} your marks would have given {tally(found.marked)}, "
         + "but you heard {tally(found.real)}."
-    :wrong_number_off(count) =>
-      "Your marks have {count.with_noun("singer", "singers")} off, "
-        + "and this show has {show.off_count}."
+    :wrong_number_off(count) => "Your marks have {count.with_noun("singer", "singers")} off, "
+      + "and this show has {show.off_count}."
     :never_tried(found) =>
       "Your marks fit every breath, but {breath(show, found.pipe)} would have told them from the "
         + "truth: {tally(found.marked)} for your marks, and {tally(found.real)} for the real quartet."
