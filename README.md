@@ -15,7 +15,7 @@ It's a web page that synthesizes its own sound, written in Stet. Stet's pages ar
 1. Choose a note and **blow**. Each pulse is one step between the pipe and a singer.
 2. Sharp and flat throb alike, so **bend** the pipe and blow again. Fewer pulses means that you moved toward him.
 3. An overtone such as "Bass ×2" multiplies his error. Singers who share a note each make a throb, and you aren't told whose is whose.
-4. **Pencil** in whatever a singer might be, and **check your working**. That costs no breath.
+4. **Pencil** in whatever a singer might be, and **check your working**. That costs no breath. From the keyboard, the arrows go along a ruler, and Space pencils in or rubs out.
 5. **Mark** who's off, and **sing**. There's one take, but you can hear the chord in tune either way. A sour take is explained.
 
 There are five shows, from one sour singer to four who can only be heard together. Each allows 5 to 8 breaths, and hearing one again is free. If you want help, the page will count for you, cross off what's ruled out, or suggest the next breath. The browser remembers every round, and the fewest breaths in which each show has rung. If a friend's link interrupts a round, a button offers to resume it. A reload goes to the show and quartet that were last played in any tab. New quartet draws afresh, so it may repeat the errors, which in the first show is about one time in 32.
@@ -39,7 +39,7 @@ A tuning step is a quarter of a hertz, and a breath is four seconds. Every pitch
 
 **Until they sing, the page shows nothing of the errors beyond what the breaths sound like, and never whose throb is whose.**
 - Proved: a breath's counts are listed slowest first, whoever makes them.
-- Only tested: all the rest. In each show, test/secrecy.py plays two quartets side by side, with hints and help, on breaths that have the same counts and the same blend in both. All of their markup has to agree at each moment that it samples. From the take to the verdict, only the graph of their pitches may differ.
+- Only tested: all the rest. In each show, test/secrecy.py plays two quartets side by side, with hints, help and the check of their working, on breaths that have the same counts and the same blend in both. All of their markup has to agree at each moment that it samples. From the take to the verdict, only the graph of their pitches may differ.
 - The sign draws the blend that's really heard, whose shape depends on whether two singers are on the same side of the pipe. The counts don't say that, and the help doesn't use it.
 - This is about what's shown, and a determined player may find the answer. The sound has every singer's real pitch in it, a link can be sung in a private window, and its seed gives the answer to anyone who runs the code.
 
@@ -51,7 +51,7 @@ A tuning step is a quarter of a hertz, and a breath is four seconds. Every pitch
 **Nothing that the player has done is lost.**
 - Proved: saving one quartet changes nothing that's saved of any other.
 - Only tested: that a link to an earlier quartet finds it as it was left, that every unfinished round is offered again, that a tab that has slept doesn't save old marks, and that the player is told when a save fails.
-- Each round takes about 200 bytes and none is ever dropped, so a browser has room for some 25,000. If two tabs save within a few milliseconds of each other, the browser may lose one save.
+- Each round takes about 200 bytes and none is ever dropped, so a browser has room for some 25,000, or fewer with pencil marks. If two tabs save within a few milliseconds of each other, the browser may lose one save.
 
 **The answer is judged on the four corrections alone.**
 - Proved: a round rings exactly when each correction undoes its singer's error, which is exactly when all four end on their true notes. So four singers who are all off in proportion are still wrong.
@@ -63,12 +63,21 @@ A tuning step is a quarter of a hertz, and a breath is four seconds. Every pitch
 - Only tested: that every show has quartets that pass those checks, and that the page crosses off the right marks. A test follows the hints through every quartet of every show, and each that can be dealt is settled with a breath to spare.
 
 **The notebook offers an error only if the note's other singers could then make the remaining throbs.** It ignores other breaths, and how many are off.
+- Proved: it offers a singer just the errors that he has in some quartet that gives that breath's counts.
 
 **Pencil marks never affect what's sung or how it's judged, and none is lost.** They belong to their quartet, are shared between tabs, and are enough to make a round unfinished. A tab that has slept doesn't undo another's. Pencilling and choosing never change each other. After the take they stay, and can't be changed.
+- Proved: pencilling in or rubbing out changes that one mark and no other, in any quartet, and changes nothing if the round that it's given has been sung. A round holds no pencil marks, so its verdict can't depend on them.
+- Only tested: that the page saves and shares them, learns of another tab's take first, and offers their round again. So is telling them from chosen, crossed off and true, in high contrast and in what a screen reader is given.
+- They're saved apart from the rounds, at about 30 bytes a mark, so that a tab with an older version of the page can't drop them.
 
 **The check knows only what's been heard, and every reason that it gives is true.** A mark is possible if some quartet has it that fits the breaths and the number of singers off. For each singer with pencil marks, the check names the fewest breaths that rule out each impossible one, taking the earliest among equally few. It says whether a possible mark is missing, but not which or how many. It's unavailable with nothing pencilled, during a breath's first hearing and after the take. Its report goes when a pencil mark changes, a breath is spent, the take is sung or the quartet changes.
+- Proved: it reports on just the singers who have pencil marks, lists just their impossible ones, and says that one is missing exactly when it is. The breaths that it names were among those it was given, they rule the mark out, and no fewer would. It names none only for "in tune" when all four are off. It never calls a real error impossible. It's given only the show, the breaths' counts and the pencil marks.
+- Only tested: which of equally few breaths it names, which is compared with a slow model. So are the report's sentences, and when it comes and goes.
+- As with crossing off, a breath counts as heard if another sound has cut it off, or if it was blown in another tab.
 
 **Every sour take is explained, with the verdict and no sooner.** The explanation is the earliest breath that the marks contradict, or else that they have the wrong number of singers off, or else the first untried setting that would have told them from the truth. Settings go from the lowest note up, and on each note true, flat, sharp.
+- Proved: a quartet that's been dealt has an explanation exactly when its marks are wrong. It's of the first kind that applies, its counts and numbers are true, a breath that's blamed is the earliest, and a setting that's suggested is untried.
+- Only tested: that the suggested setting is the first in that order, which is compared with a slow model. So are the sentences, when they appear, and that a round that was saved by an older version has them.
 
 **Mute silences every tab, and a new sound cuts off the last.** This is only tested.
 
@@ -80,9 +89,9 @@ Nobody has listened to the sound yet. It has only been measured.
 
 The page is all in site/src. The scripts in test/ run the built page in Chromium, on a clock of their own.
 
-- **The rules** have no vars or views: tuning, shows, pulses, deduction, deal, round and saved.
+- **The rules** have no vars or views: tuning, shows, pulses, deduction, deal, round, pencil, working, hindsight and saved.
 - **The sound** is a list of sine tones (sounds), which becomes samples (synth) and a drawn loudness (loudness). Only speaker touches Web Audio.
 - **The state** is in game, playback, hints and preferences.
 - **The views** start at app. Their sentences and shapes come from words, advice and ribbon.
 
-It uses Stet's look, icons, tabs, dialog and toasts. It leaves out extra/data_table, since the notebook is a short list of drawings with nothing to sort or filter. It also leaves out tooltips, since the help has to show on a phone, and shortcuts, since the controls are ordinary buttons and radio groups that already work from the keyboard.
+It uses Stet's look, icons, tabs, dialog, toasts and list_keys. It leaves out extra/data_table, since the notebook is a short list of drawings with nothing to sort or filter. It also leaves out tooltips, since the help has to show on a phone, and shortcuts, since the controls are ordinary buttons, checkboxes and radio groups that already work from the keyboard.
