@@ -4,7 +4,6 @@ import ./deduction { Clue, fits }
 import ./pulses { Bend, Pipe, reading }
 import ./round { Round }
 import ./shows { Show }
-import ./tuning { Tuning }
 
 // A setting of the pipe at which the marks and the real quartet give different counts.
 pub data Difference { pipe: Pipe, marked: List<Int>, real: List<Int> }

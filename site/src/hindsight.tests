@@ -1,5 +1,5 @@
 import random
-import ./tuning { Singer }
+import ./tuning { Singer, Tuning }
 
 // Follows the ticket's words, with marks that it's handed and doesn't read back from the round.
 fn plain_slip(show: Show, errors: Tuning, blown: [Pipe], marks: Tuning) -> Slip? {
