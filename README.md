@@ -79,6 +79,10 @@ A tuning step is a quarter of a hertz, and a breath is four seconds. Every pitch
 - Proved: a quartet that's been dealt has an explanation exactly when its marks are wrong. It's of the first kind that applies, its counts and numbers are true, a breath that's blamed is the earliest, and a setting that's suggested is untried.
 - Only tested: that the suggested setting is the first in that order, which is compared with a slow model. So are the sentences, when they appear, and that a round that was saved by an older version has them.
 
+**Octave up raises every sound by an octave, and changes no quartet, breath spent, mark, verdict or record.** It doubles the true notes of the chord and the pipe. A step is still a quarter of a hertz, so errors and bends aren't doubled, and a breath has the same pulses in either octave: D4 1 sharp is 294.25 Hz, and D5 1 sharp is 588.25 Hz. A sound that's playing finishes as it began. The switch is off at first, is remembered, is shared between tabs, and isn't in a challenge link.
+
+**A note has just one name on the page at any moment.** Names and frequencies follow Octave up at once, even in a hint or a report that's showing, and for a breath that's still sounding in the other octave.
+
 **Mute silences every tab, and a new sound cuts off the last.** This is only tested.
 
 **The choices show in a high-contrast mode, and nothing is told only to a hovering mouse.** This is only tested.
