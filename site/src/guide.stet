@@ -86,7 +86,7 @@ view Example() {
         on.input={stop_example()}
       />
     </label>
-    <button on.click={playback.play(:example, sounds.breath(:bad_apple, @errors, @pipe))}>
+    <button on.click={playback.play(:example, sounds.breath(:bad_apple, :usual, @errors, @pipe))}>
       <Icon name={icons.play}/>
       "Listen"
     </button>

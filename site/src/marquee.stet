@@ -44,9 +44,9 @@ view Banner(top: Str, bottom: Str) {
 // The loudness of the pipe and the singers who meet it, all mixed together.
 view Blend(pipe: Pipe) {
   live show = game.round.show
-  live tones = sounds.breath(@show, game.round.errors, pipe).tones
+  live tones = sounds.breath(@show, :usual, game.round.errors, pipe).tones
   live levels =
-    ribbon.sample(480, moment => loudness.of_blend(@tones, pipe_pitch(@show, pipe), moment))
+    ribbon.sample(480, moment => loudness.of_blend(@tones, pipe_pitch(@show, :usual, pipe), moment))
   live throbs = singers_on(@show, pipe.note).size
   live caption = "What you hear at {words.pipe(@show, pipe)}"
     + (if @throbs > 1 { ": {@throbs} voices at once" } else { "" })

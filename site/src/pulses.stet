@@ -1,6 +1,6 @@
 // What happens when the pitch pipe is sounded against the chord.
 import ./shows { Show }
-import ./tuning { Singer, Steps, Tuning }
+import ./tuning { Octave, Singer, Steps, Tuning }
 
 part proofs/pulses
 
@@ -18,11 +18,13 @@ pub const bends: List<Bend> = [-1, 0, 1]
 
 pub data Pipe { note: Int, bend: Bend = 0 }
 
-pub fn pipe_pitch(show: Show, pipe: Pipe) -> Int { show.fundamental * pipe.note + pipe.bend }
+pub fn pipe_pitch(show: Show, octave: Octave, pipe: Pipe) -> Int {
+  show.fundamental_in(octave) * pipe.note + pipe.bend
+}
 
 // An overtone multiplies a singer's error along with his pitch.
-pub fn sung_pitch(show: Show, singer: Singer, error: Int, harmonic: Int) -> Int {
-  (show.fundamental * show.note_of(singer) + error) * harmonic
+pub fn sung_pitch(show: Show, octave: Octave, singer: Singer, error: Int, harmonic: Int) -> Int {
+  (show.fundamental_in(octave) * show.note_of(singer) + error) * harmonic
 }
 
 // Which of a singer's harmonics lies on this note, if any does.
@@ -35,24 +37,27 @@ pub fn singers_on(show: Show, note: Int) -> List<Singer> {
   Singer.all.filter(singer => harmonic_on(show, singer, note) is not none)
 }
 
-// How many times a singer throbs against the pipe in a breath. It's none if he's nowhere near it.
+// How many times a singer throbs against the pipe in a breath, which is the same in either octave.
+// It's none if he's nowhere near it.
 pub fn pulses(show: Show, singer: Singer, error: Int, pipe: Pipe) -> Int? {
   harmonic = try harmonic_on(show, singer, pipe.note)
-  (sung_pitch(show, singer, error, harmonic) - pipe_pitch(show, pipe)).abs()
+  (sung_pitch(show, :usual, singer, error, harmonic) - pipe_pitch(show, :usual, pipe)).abs()
 }
 
 // All that a breath tells the listener: the pulses of each throb, slowest first. It doesn't say
 // which singer makes which.
 pub fn reading(show: Show, errors: Tuning, pipe: Pipe) -> List<Int> {
   spec is_on_pipe = show.pipe_notes().has(pipe.note)
-  spec reference = show.fundamental * pipe.note + pipe.bend
   claim if is_on_pipe {
     every count in result { 0 <= count <= max_pulses }
   }
 
   // It has one count for each harmonic of the chord that's near the pipe, and there's always one.
   claim if is_on_pipe {
-    is_permutation(result, throbs(pitches_of(show, errors, Singer.all), reference))
+    every octave: Octave {
+      reference = show.fundamental_in(octave) * pipe.note + pipe.bend
+      is_permutation(result, throbs(pitches_of(show, octave, errors, Singer.all), reference))
+    }
   }
 
   claim if is_on_pipe { not result.is_empty() }
@@ -64,14 +69,18 @@ pub fn reading(show: Show, errors: Tuning, pipe: Pipe) -> List<Int> {
   claim every later in 1..result.size { result[later - 1] <= result[later] }
 
   counts = Singer.all.filter_map(singer => pulses(show, singer, errors.steps(singer), pipe))
-  proof if is_on_pipe { every_throb_is_counted(show, errors, pipe, Singer.all) }
+  proof if is_on_pipe {
+    every_throb_is_counted(show, :usual, errors, pipe, Singer.all)
+    every_throb_is_counted(show, :up, errors, pipe, Singer.all)
+  }
+
   counts.sorted()
 }
 
 // Every pitch that these singers sing, worked out afresh for the claims to compare with.
-pub spec fn pitches_of(show: Show, errors: Tuning, singers: [Singer]) -> [Int] {
+pub spec fn pitches_of(show: Show, octave: Octave, errors: Tuning, singers: [Singer]) -> [Int] {
   singers.flat_map(
-    singer => harmonics(show.fundamental * show.note_of(singer) + errors.steps(singer))
+    singer => harmonics(show.fundamental_in(octave) * show.note_of(singer) + errors.steps(singer))
   )
 }
 
@@ -96,10 +105,17 @@ pub proof fn pulses_are_the_distance(show: Show, singer: Singer, error: Steps, p
 }
 
 // The reading leaves out no throb that could be counted, and has none that isn't sung.
-pub proof fn only_near_harmonics_throb(show: Show, singer: Singer, error: Steps, pipe: Pipe) {
+pub proof fn only_near_harmonics_throb(
+  show: Show,
+  octave: Octave,
+  singer: Singer,
+  error: Steps,
+  pipe: Pipe,
+) {
   require show.pipe_notes().has(pipe.note)
   claim every harmonic in 1..=harmonic_count {
-    distance = (sung_pitch(show, singer, error, harmonic) - pipe_pitch(show, pipe)).abs()
+    distance =
+      (sung_pitch(show, octave, singer, error, harmonic) - pipe_pitch(show, octave, pipe)).abs()
     if harmonic_on(show, singer, pipe.note) == some(harmonic) {
       distance <= max_pulses
     } else {

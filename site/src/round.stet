@@ -2,7 +2,7 @@
 import ./deduction { Clue }
 import ./pulses { Pipe, reading }
 import ./shows { Show }
-import ./tuning { Singer, Steps, Tuning }
+import ./tuning { Octave, Singer, Steps, Tuning }
 
 pub type Round {
   pub readonly show: Show,
@@ -110,9 +110,12 @@ pub fn Round.rings(self) -> Bool {
   claim result == (@corrections == opposite(@errors))
 
   // No chord is said to ring while someone is off his note, or to be sour while nobody is.
-  claim result == every singer: Singer {
-    pulses.sung_pitch(@show, singer, @errors.steps(singer) + @corrections.steps(singer), 1)
-      == @show.fundamental * @show.note_of(singer)
+  claim every octave: Octave {
+    result == every singer: Singer {
+      error = @errors.steps(singer) + @corrections.steps(singer)
+      pulses.sung_pitch(@show, octave, singer, error, 1)
+        == (if octave == :up { 2 } else { 1 }) * @show.fundamental * @show.note_of(singer)
+    }
   }
 
   Singer.all.all(singer => @miss(singer) == 0)

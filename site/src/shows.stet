@@ -2,7 +2,7 @@
 //
 // A note is a whole multiple of the chord's fundamental, as it is in just intonation. That's why
 // the overtones of a chord that's in tune land exactly on each other.
-import ./tuning { Singer }
+import ./tuning { Octave, Singer }
 
 // The fundamental is in tuning steps. `off_count` is how many of the singers are off.
 pub table Show   | title: Str       | fundamental: Int | off_count: Int | breaths: Int {
@@ -11,6 +11,13 @@ pub table Show   | title: Str       | fundamental: Int | off_count: Int | breath
   hide_and_seek  | "Hide and Seek"  | 349              | 3              | 8
   close_shave    | "A Close Shave"  | 156              | 4              | 7
   last_chord     | "The Last Chord" | 294              | 4              | 5
+}
+
+pub fn Show.fundamental_in(self, octave: Octave) -> Int {
+  match octave {
+    :usual => @fundamental
+    :up => 2 * @fundamental
+  }
 }
 
 // The note that a singer is meant to hold.

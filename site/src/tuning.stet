@@ -13,6 +13,10 @@ pub table Singer | label: Str {
   tenor          | "Tenor"
 }
 
+// Where the listener hears the chord and the pipe. A step is the same size in both, so going up
+// doubles the true notes but not the errors or the bends, and every throb keeps its speed.
+pub type Octave = usual | up
+
 // A negative number is flat, and a positive one is sharp.
 pub type Steps = Int where -max_error <= it <= max_error
 

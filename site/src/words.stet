@@ -17,7 +17,7 @@ pub fn note_name(show: Show, note: Int) -> Text {
 }
 
 pub fn frequency(show: Show, pipe: Pipe) -> Text {
-  "{hertz(pipe_pitch(show, pipe)).to_fixed(2)} Hz"
+  "{hertz(pipe_pitch(show, :usual, pipe)).to_fixed(2)} Hz"
 }
 
 pub fn error(steps: Int) -> Text {
