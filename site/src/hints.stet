@@ -3,6 +3,10 @@ import ./advice
 import ./deduction { best_pipe, possibilities }
 import ./game
 import ./playback
+import ./pulses { Pipe }
+
+// A hint is put into words as it's shown, since its note's name may change meanwhile.
+type Hint = settled | out_of_breath | suggestion(Pipe)
 
 // A breath isn't taken into account until it has been heard to its end.
 live heard = if game.is_first_hearing and playback.blown is some(sounding) {
@@ -15,9 +19,14 @@ live show = game.round.show
 pub live possible = possibilities(@show, @heard)
 pub live is_listening = @heard.size < game.round.clues.size
 
-var hint: Text? = none
+var hint: Hint? = none
 
-pub live tip = @hint else advice.tip(@show, @heard, @possible)
+pub live tip = match @hint {
+  none => advice.tip(@show, @heard, @possible)
+  some(:settled) => advice.settled
+  some(:out_of_breath) => advice.out_of_breath
+  some(:suggestion(pipe)) => advice.suggestion(@show, pipe)
+}
 
 // A hint is about one moment in one round.
 task forget_hint {
@@ -28,15 +37,15 @@ task forget_hint {
 
 pub fn ask() {
   pipe = best_pipe(@show, @possible) else {
-    @hint = advice.settled
+    @hint = :settled
     return
   }
 
   if game.round.can_blow(pipe) {
     game.choose_note(pipe.note)
     game.bend_pipe(pipe.bend)
-    @hint = advice.suggestion(@show, pipe)
+    @hint = :suggestion(pipe)
   } else {
-    @hint = advice.out_of_breath
+    @hint = :out_of_breath
   }
 }
