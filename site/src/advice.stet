@@ -2,7 +2,7 @@
 import ./deduction { Clue }
 import ./pulses { Pipe, singers_on }
 import ./shows { Show }
-import ./tuning { Singer, Tuning }
+import ./tuning { Octave, Singer, Tuning }
 import ./words
 
 pub table briefing(show: Show) -> Str {
@@ -50,6 +50,6 @@ pub const settled: Text =
 
 pub const out_of_breath: Text = "You're out of breath, so mark your best guess and sing."
 
-pub fn suggestion(show: Show, pipe: Pipe) -> Text {
-  "Try the pipe at {words.pipe(show, pipe)}. That should tell you the most."
+pub fn suggestion(show: Show, octave: Octave, pipe: Pipe) -> Text {
+  "Try the pipe at {words.pipe(show, octave, pipe)}. That should tell you the most."
 }

@@ -10,12 +10,17 @@
   align-content: start;
 }
 
-header { display: flex; flex-wrap: wrap; align-items: center; gap: 8px }
+header { display: flex; flex-wrap: wrap; align-items: center; justify-content: end; gap: 8px }
 
 h1 { margin: 0 auto 0 0; font-size: clamp(1.15rem, 3.6vw, 1.9rem); letter-spacing: 0 }
 
 /* The word hangs a little below the line that it belongs on. */
 h1 em { display: inline-block; color: var(--gold); transform: translateY(0.14em) rotate(4deg) }
+
+/* The octave switch and the mute button stay side by side when the header wraps. */
+.listening { display: flex; gap: 8px }
+.listening label.switch { padding-inline: 6px; color: inherit; white-space: nowrap }
+.listening input:focus-visible { outline-color: var(--gold) }
 
 .show {
   display: grid;

@@ -9,6 +9,7 @@ import ./guide { Guide }
 import ./notebook { Notebook }
 import ./pitch_pipe { PitchPipe }
 import ./playback
+import ./preferences
 import ./program { Program }
 import ./round
 import ./saved
@@ -37,14 +38,25 @@ view Page() {
         <Icon name={icons.circle_question_mark}/>
         "How to play"
       </button>
-      <button
-        class="on-night icon"
-        aria-label="Mute"
-        aria-pressed={playback.is_muted}
-        on.click={playback.toggle_mute()}
-      >
-        <Icon name={if playback.is_muted { icons.volume_x } else { icons.volume_2 }}/>
-      </button>
+      <div class="listening">
+        <label class="switch">
+          <input
+            type="checkbox"
+            role="switch"
+            checked={preferences.octave == :up}
+            on.change={preferences.set_octave_up(checked)}
+          />
+          "Octave up"
+        </label>
+        <button
+          class="on-night icon"
+          aria-label="Mute"
+          aria-pressed={playback.is_muted}
+          on.click={playback.toggle_mute()}
+        >
+          <Icon name={if playback.is_muted { icons.volume_x } else { icons.volume_2 }}/>
+        </button>
+      </div>
     </header>
     <Program/>
     <main>

@@ -3,6 +3,7 @@ import router
 import storage
 import ./pencil { Candidate, PencilMarks }
 import ./playback
+import ./preferences
 import ./pulses { Bend, Pipe, singers_on }
 import ./round { Round }
 import ./saved { Evening }
@@ -118,7 +119,7 @@ fn begin(show: Show, new_seed: Int) {
 }
 
 pub fn hear_chord() {
-  playback.play(:chord, sounds.chord(@round.show, :usual, @round.errors))
+  playback.play(:chord, sounds.chord(@round.show, preferences.octave, @round.errors))
 }
 
 pub fn choose_note(note: Int) { @pipe.note = note }
@@ -138,7 +139,10 @@ pub fn blow(setting: Pipe) {
   @is_first_hearing = is_new or (@is_first_hearing and playback.blown == some(setting))
   @sign = :blend(setting)
   save()
-  playback.play(:breath(setting), sounds.breath(@round.show, :usual, @round.errors, setting))
+  playback.play(
+    :breath(setting),
+    sounds.breath(@round.show, preferences.octave, @round.errors, setting),
+  )
 }
 
 pub fn correct(singer: Singer, steps: Steps) {
@@ -172,6 +176,9 @@ pub fn encore() { perform(:encore, @round.perfected()) }
 
 fn perform(cue: playback.Cue, sung: Round) {
   @sign = :slide(sung)
-  playback.play(cue, sounds.performance(sung.show, :usual, sung.errors, sung.corrections))
+  playback.play(
+    cue,
+    sounds.performance(sung.show, preferences.octave, sung.errors, sung.corrections),
+  )
   Window.scroll_into_view("stage")
 }

@@ -2,6 +2,7 @@
 import icons { Icon }
 import widgets/dialog
 import ./playback
+import ./preferences
 import ./pulses { Pipe, reading }
 import ./shows { Show }
 import ./sounds
@@ -86,7 +87,12 @@ view Example() {
         on.input={stop_example()}
       />
     </label>
-    <button on.click={playback.play(:example, sounds.breath(:bad_apple, :usual, @errors, @pipe))}>
+    <button
+      on.click={playback.play(
+        :example,
+        sounds.breath(:bad_apple, preferences.octave, @errors, @pipe),
+      )}
+    >
       <Icon name={icons.play}/>
       "Listen"
     </button>

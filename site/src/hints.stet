@@ -3,6 +3,7 @@ import ./advice
 import ./deduction { best_pipe, possibilities }
 import ./game
 import ./playback
+import ./preferences
 import ./pulses { Pipe }
 
 // A hint is put into words as it's shown, since its note's name may change meanwhile.
@@ -25,7 +26,7 @@ pub live tip = match @hint {
   none => advice.tip(@show, @heard, @possible)
   some(:settled) => advice.settled
   some(:out_of_breath) => advice.out_of_breath
-  some(:suggestion(pipe)) => advice.suggestion(@show, pipe)
+  some(:suggestion(pipe)) => advice.suggestion(@show, preferences.octave, pipe)
 }
 
 // A hint is about one moment in one round.

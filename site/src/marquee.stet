@@ -2,6 +2,7 @@
 import ./game
 import ./loudness
 import ./playback
+import ./preferences
 import ./pulses { Pipe, pipe_pitch, singers_on }
 import ./ribbon
 import ./round { Round }
@@ -44,11 +45,13 @@ view Banner(top: Str, bottom: Str) {
 // The loudness of the pipe and the singers who meet it, all mixed together.
 view Blend(pipe: Pipe) {
   live show = game.round.show
-  live tones = sounds.breath(@show, :usual, game.round.errors, pipe).tones
-  live levels =
-    ribbon.sample(480, moment => loudness.of_blend(@tones, pipe_pitch(@show, :usual, pipe), moment))
+  live tones = sounds.breath(@show, preferences.octave, game.round.errors, pipe).tones
+  live levels = ribbon.sample(
+    480,
+    moment => loudness.of_blend(@tones, pipe_pitch(@show, preferences.octave, pipe), moment),
+  )
   live throbs = singers_on(@show, pipe.note).size
-  live caption = "What you hear at {words.pipe(@show, pipe)}"
+  live caption = "What you hear at {words.pipe(@show, preferences.octave, pipe)}"
     + (if @throbs > 1 { ": {@throbs} voices at once" } else { "" })
   live is_sounding = playback.blown == some(pipe)
   live heard = if @is_sounding { width * playback.breath_progress } else { width }

@@ -1,6 +1,7 @@
 // The controls for setting the pitch pipe and blowing it.
 import ./game
 import ./playback
+import ./preferences
 import ./pulses { Pipe, bends, singers_on }
 import ./shows { Show }
 import ./words
@@ -22,7 +23,7 @@ pub view PitchPipe() {
             checked={game.pipe.note == note}
             on.change={game.choose_note(note)}
           />
-          <strong>{words.note_name(@show, note)}</strong>
+          <strong>{words.note_name(@show, preferences.octave, note)}</strong>
           <Voices show={@show} note={note}/>
         </label>
       }
@@ -39,7 +40,9 @@ pub view PitchPipe() {
               on.change={game.bend_pipe(bend)}
             />
             {words.bend(bend)}
-            <small>{words.frequency(@show, Pipe { note: game.pipe.note, bend })}</small>
+            <small>
+              {words.frequency(@show, preferences.octave, Pipe { note: game.pipe.note, bend })}
+            </small>
           </label>
         }
       </div>

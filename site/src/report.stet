@@ -4,6 +4,7 @@ import ./deduction { Clue }
 import ./game
 import ./hints
 import ./pencil { Candidate }
+import ./preferences
 import ./shows { Show }
 import ./words
 import ./working
@@ -58,7 +59,9 @@ view Findings(about: Subject) {
     <p>{words.grounds(about.show)}</p>
     for finding in working.check(about.show, about.clues, about.pencilled) key finding.singer {
       <ul class={finding.singer.name}>
-        for sentence in words.finding(about.show, finding) { <li>{sentence}</li> }
+        for sentence in words.finding(about.show, preferences.octave, finding) {
+          <li>{sentence}</li>
+        }
       </ul>
     }
   </div>

@@ -4,6 +4,7 @@ import ./game
 import ./loudness
 import ./marquee { Marquee }
 import ./playback
+import ./preferences
 import ./pulses { pipe_pitch, singers_on }
 import ./scenery
 import ./sounds
@@ -26,8 +27,12 @@ live lit = if game.round.is_sung and playback.blown is none {
 
 // They all move with the blend, since a mouth that followed its own throb would give him away.
 live throb = if playback.blown is some(pipe) {
-  tones = sounds.breath(game.round.show, :usual, game.round.errors, pipe).tones
-  loudness.of_blend(tones, pipe_pitch(game.round.show, :usual, pipe), playback.breath_progress)
+  tones = sounds.breath(game.round.show, preferences.octave, game.round.errors, pipe).tones
+  loudness.of_blend(
+    tones,
+    pipe_pitch(game.round.show, preferences.octave, pipe),
+    playback.breath_progress,
+  )
 } else {
   0.0
 }

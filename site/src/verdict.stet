@@ -4,6 +4,7 @@ import ./briefing { Resume, focus_briefing }
 import ./challenge { Challenge }
 import ./game
 import ./hindsight
+import ./preferences
 import ./shows { Show }
 import ./tuning { Singer }
 import ./words
@@ -32,7 +33,7 @@ pub view Verdict() {
     if hindsight.slip(game.round) is some(slip) {
       <p class="looking-back">
         <strong>"Looking back: "</strong>
-        <span>{words.looking_back(game.round.show, slip)}</span>
+        <span>{words.looking_back(game.round.show, preferences.octave, slip)}</span>
       </p>
     }
     <footer>

@@ -4,20 +4,20 @@ import ./hindsight { Slip }
 import ./pulses { Bend, Pipe, harmonic_on, pipe_pitch, singers_on }
 import ./round { Round }
 import ./shows { Show }
-import ./tuning { Singer, hertz }
+import ./tuning { Octave, Singer, hertz }
 import ./working { Finding }
 
 const note_names: List<Text> = ["C", "D♭", "D", "E♭", "E", "F", "G♭", "G", "A♭", "A", "B♭", "B"]
 
 // The name of the nearest key on a piano, such as G3.
-pub fn note_name(show: Show, note: Int) -> Text {
-  semitones_above_a4 = (12.0 * (hertz(show.fundamental * note) / 440.0).log2()).round()
+pub fn note_name(show: Show, octave: Octave, note: Int) -> Text {
+  semitones_above_a4 = (12.0 * (hertz(show.fundamental_in(octave) * note) / 440.0).log2()).round()
   semitones_above_c0 = 57 + semitones_above_a4.to_int_clamped()
   "{note_names[semitones_above_c0 % 12]}{semitones_above_c0 / 12}"
 }
 
-pub fn frequency(show: Show, pipe: Pipe) -> Text {
-  "{hertz(pipe_pitch(show, :usual, pipe)).to_fixed(2)} Hz"
+pub fn frequency(show: Show, octave: Octave, pipe: Pipe) -> Text {
+  "{hertz(pipe_pitch(show, octave, pipe)).to_fixed(2)} Hz"
 }
 
 pub fn error(steps: Int) -> Text {
@@ -36,13 +36,13 @@ pub fn bend(steps: Bend) -> Text {
   if steps == 0 { "true" } else { error(steps) }
 }
 
-pub fn pipe(show: Show, setting: Pipe) -> Text {
-  "{note_name(show, setting.note)}, {bend(setting.bend)}"
+pub fn pipe(show: Show, octave: Octave, setting: Pipe) -> Text {
+  "{note_name(show, octave, setting.note)}, {bend(setting.bend)}"
 }
 
 // A setting as it's named in a sentence, where a comma would be confusing.
-fn breath(show: Show, setting: Pipe) -> Text {
-  "{note_name(show, setting.note)} {bend(setting.bend)}"
+fn breath(show: Show, octave: Octave, setting: Pipe) -> Text {
+  "{note_name(show, octave, setting.note)} {bend(setting.bend)}"
 }
 
 fn tally(counts: [Int]) -> Text {
@@ -73,11 +73,11 @@ pub fn grounds(show: Show) -> Text {
 }
 
 // What the check says of one singer. Marks that are ruled out for the same reason share a sentence.
-pub fn finding(show: Show, found: Finding) -> List<Text> {
+pub fn finding(show: Show, octave: Octave, found: Finding) -> List<Text> {
   name = found.singer.label
   var by_reason = Map<Text, List<Text>>()
   for wrong in found.impossible {
-    by_reason.get_or_insert(reason(show, wrong.breaths), []).push(error(wrong.error))
+    by_reason.get_or_insert(reason(show, octave, wrong.breaths), []).push(error(wrong.error))
   }
 
   var sentences = List<Text>()
@@ -92,8 +92,8 @@ pub fn finding(show: Show, found: Finding) -> List<Text> {
   if sentences.is_empty() { ["Your working for the {name} is right."] } else { sentences }
 }
 
-fn reason(show: Show, breaths: [Clue]) -> Text {
-  names = list(breaths.map(clue => breath(show, clue.pipe)), "and")
+fn reason(show: Show, octave: Octave, breaths: [Clue]) -> Text {
+  names = list(breaths.map(clue => breath(show, octave, clue.pipe)), "and")
   match breaths.size {
     0 => "all four are off"
     1 => "{names} alone rules that out"
@@ -116,16 +116,15 @@ pub fn outcome(round: Round, singer: Singer) -> Text {
   "{before}, went {correction(round.corrections.steps(singer))}, and is {error(round.miss(singer))}."
 }
 
-pub fn looking_back(show: Show, slip: Slip) -> Text {
+pub fn looking_back(show: Show, octave: Octave, slip: Slip) -> Text {
   match slip {
     :against_a_breath(found) =>
-      "At {breath(show, found.pipe)} your marks would have given {tally(found.marked)}, "
+      "At {breath(show, octave, found.pipe)} your marks would have given {tally(found.marked)}, "
         + "but you heard {tally(found.real)}."
     :wrong_number_off(count) => "Your marks have {count.with_noun("singer", "singers")} off, "
       + "and this show has {show.off_count}."
-    :never_tried(found) =>
-      "Your marks fit every breath, but {breath(show, found.pipe)} would have told them from the "
-        + "truth: {tally(found.marked)} for your marks, and {tally(found.real)} for the real quartet."
+    :never_tried(found) => "Your marks fit every breath, but {breath(show, octave, found.pipe)} would have told them from the "
+      + "truth: {tally(found.marked)} for your marks, and {tally(found.real)} for the real quartet."
   }
 }
 
@@ -136,5 +135,6 @@ pub fn list(phrases: [Text], conjunction: Str) -> Text {
   "{phrases[..phrases.size - 1].join(", ")} {conjunction} {last}"
 }
 
-expect [4, 5, 6, 7].map(note => note_name(:bad_apple, note)) == ["G3", "B3", "D4", "F4"]
-expect [7, 10, 12].map(note => note_name(:close_shave, note)) == ["D♭4", "G4", "B♭4"]
+expect [4, 5, 6, 7].map(note => note_name(:bad_apple, :usual, note)) == ["G3", "B3", "D4", "F4"]
+expect [7, 10, 12].map(note => note_name(:close_shave, :usual, note)) == ["D♭4", "G4", "B♭4"]
+expect [7, 10, 12].map(note => note_name(:close_shave, :up, note)) == ["D♭5", "G5", "B♭5"]
