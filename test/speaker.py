@@ -78,6 +78,29 @@ class Speaker(PageTest):
         self.assertGreater(peak(samples, 8.01), SILENCE)
         self.assertLess(peak(samples, 9.6), SILENCE)
 
+    def test_a_breath_finishes_in_its_octave_and_is_replayed_in_the_new_one(self):
+        self.tab.set_pipe("D4", "1 sharp")
+        self.tab.click("Blow")
+        self.tab.wait(1)
+        self.tab.click("Octave up")
+        self.tab.wait(4)
+        self.tab.click("Hear again")
+        samples = self.tab.recording()
+        for start, true, other in [(0, 294, 588), (5, 588, 294)]:
+            self.assert_sounds(samples, true + 0.25, start, start + 4)
+            self.assert_sounds(samples, true - 0.5, start, start + 4)
+            self.assertLess(amplitude(samples, other + 0.25, start, start + 4), 0.02)
+            self.assertGreater(peak(samples, start + 3.8, start + 4), 0.05)
+
+    def test_the_finale_locks_an_octave_up_without_clipping(self):
+        for name in ["Octave up", "Lead is 2 flat", "Sing it!"]:
+            self.tab.click(name)
+        samples = self.tab.recording()
+        for hertz in [392, 490, 588, 686]:
+            self.assert_sounds(samples, hertz, 3, 7)
+        self.assertLess(amplitude(samples, 196, 3, 7), SILENCE)
+        self.assertLess(peak(samples), 1)
+
     def test_mute_silences_the_page_until_it_is_pressed_again(self):
         self.tab.click("Hear the chord")
         self.tab.wait(1)

@@ -1,5 +1,6 @@
 import test_tabs { BrowserTab, css, open_blank_tab, open_tab, wait }
 import ./helpers { FakeSpeaker, blow, open_quartet, pencil_in, sing }
+import ./shows { Show }
 import ./speaker { Speaker }
 import ./synth { Sound }
 import ./tuning { Tuning, hertz }
@@ -133,4 +134,98 @@ test "the switch is beside the mute button on any screen, and a finger can flip 
   expect 0.0 <= mute.x - (label.x + label.width) <= 10.0
   tab.tap(octave_up)
   expect notes(tab)[0] == "G4" and not tab.overflows_horizontally(css("html, .paper"))
+}
+
+test "every note of every pipe keeps its letter, and goes up by one in its number" {
+  tab = open_tab("/")
+  for show in Show.all {
+    tab.visit("/?show={show.number()}")
+    usual = notes(tab)
+    tab.click(octave_up)
+    expect notes(tab) == usual.map(name => name.replace("4", "5").replace("3", "4"))
+    tab.click(octave_up)
+    expect notes(tab) == usual and usual.size == show.pipe_notes().size
+  }
+}
+
+test "tabs share the switch, a reload keeps it, and a link doesn't carry it" {
+  (tab, other) = (open_tab("/?show=3&quartet=7"), open_tab("/?show=3&quartet=7"))
+  tab.click(octave_up)
+  for seen in [other, tab] {
+    expect notes(seen) == ["F4", "C5", "F5", "A5"] and frequencies(seen)[1] == "349.00 Hz"
+    expect seen.texts(css(".note.chosen .voice")) == ["Bass"]
+    seen.reload()
+    expect seen.is_checked(octave_up) and notes(seen) == ["F4", "C5", "F5", "A5"]
+  }
+
+  tab.click("Bass is 1 flat")
+  sing(tab)
+  tab.click("Challenge a friend")
+  expect (tab.copied() else "").ends_with("/?show=3&quartet=7")
+  expect not open_tab("/?show=3&quartet=7", browser: "friend").is_checked(octave_up)
+  other.click(octave_up)
+  expect not tab.is_checked(octave_up)
+}
+
+// In this show F4 is the third note, but an octave up it's the first.
+test "a breath goes with its note, and not with the name that it had" {
+  tab = open_tab("/?show=3&quartet=7")
+  blow(tab, "F4")
+  tab.click(octave_up)
+  expect tab.texts(css(".note.chosen strong")) == ["F5"] and tab.is_visible("Hear again")
+  blow(tab, "F4")
+  expect tab.texts(css(".entry strong")) == ["F4, true", "F5, true"]
+  expect tab.texts(css(".breaths")) == ["6 breaths left"]
+}
+
+test "a breath finishes as it began, under its new name, whichever tab flips the switch" {
+  (tab, other) = (open_first(), open_tab("/"))
+  tab.click(css(".note", showing: "D4"))
+  tab.click("Blow")
+  wait(1s)
+  (stops, blend) = (Speaker.stop.calls.size, tab.attribute(css(".blend"), "points"))
+  [tab, other][each(0, 1)].click(octave_up)
+  expect tab.texts(css(".caption")) == ["What you hear at D5, true"]
+  expect tab.attribute(css(".blend"), "points") == blend
+  wait(2800ms)
+  expect tab.count(css(".entry.sounding")) == 1 and tab.is_disabled("Hint")
+  wait(400ms)
+  expect tab.count(css(".entry.sounding")) == 0 and tab.is_enabled("Hint")
+  expect Speaker.play.calls.size == 1 and Speaker.stop.calls.size == stops
+}
+
+fn flip_and_expect_the_same_round(tab: BrowserTab) {
+  slots = ["evening", "pencil marks"]
+  shown = css(".breaths, .ruler .chosen, .pencilled, #verdict, .truth, .record")
+  before = (slots.map(slot => tab.stored(:local, slot)), tab.texts(shown))
+  tab.click(octave_up)
+  expect (slots.map(slot => tab.stored(:local, slot)), tab.texts(shown)) == before
+}
+
+test "at no point in a round does the switch change a breath, a mark, the verdict or the record" {
+  tab = open_first()
+  flip_and_expect_the_same_round(tab)
+  pencil_in(tab, ["Lead 2 sharp"])
+  for control in ["Blow", "Lead is 2 flat", "Sing it!"] {
+    tab.click(control)
+    flip_and_expect_the_same_round(tab)
+    wait(5s)
+    flip_and_expect_the_same_round(tab)
+  }
+
+  expect tab.name_of(css(".record")) == "Rung in 1 breath"
+}
+
+test "a tab that slept through the flip, or can't save it, still plays what it shows" {
+  tab = open_first()
+  if each(true, false) {
+    tab.store(:local, "octave up", "true", is_heard: false)
+  } else {
+    tab.set_storage_full(true)
+    tab.click(octave_up)
+  }
+
+  tab.click("Blow")
+  (name, pitch) = if tab.is_checked(octave_up) { ("G4", 392.0) } else { ("G3", 196.0) }
+  expect notes(tab)[0] == name and loudest(Speaker.play.calls[0].args.sound) == [pitch, pitch]
 }
