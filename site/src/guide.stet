@@ -56,7 +56,8 @@ pub view Guide(on.close) {
     </ol>
     <p class="aside">
       "A step is a quarter of a hertz, and a breath is four seconds. Headphones make it lovelier, "
-      "but every pulse is drawn, so you can play in silence."
+      "but every pulse is drawn, so you can play in silence. If a small speaker loses the low "
+      "notes, switch on “Octave up”. Everything sounds an octave higher, with the same pulses."
     </p>
     <footer><button class="primary" on.click={close()}>"Got it"</button></footer>
   </dialog.Dialog>

@@ -28,3 +28,10 @@ test "the guide explains the pencil and the check, by the names of their control
   tab.click("How to play")
   expect names.all(name => tab.has_text(role(:dialog), "“{name}”"))
 }
+
+test "the advice on headphones mentions the octave switch" {
+  tab = open_tab("/")
+  expect tab.is_visible("Octave up")
+  tab.click("How to play")
+  expect tab.has_text(css(".guide p", showing: "Headphones"), "“Octave up”")
+}
