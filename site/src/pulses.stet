@@ -133,3 +133,14 @@ pub proof fn sharp_throbs_like_flat(show: Show, singer: Singer, error: Steps, no
   require show.pipe_notes().has(note)
   claim pulses(show, singer, error, Pipe { note }) == pulses(show, singer, -error, Pipe { note })
 }
+
+// Going up doubles every true note, and leaves a bent pipe or a sour singer as far from it as
+// before.
+pub proof fn only_true_notes_double(show: Show, singer: Singer, error: Int, pipe: Pipe) {
+  claim pipe_pitch(show, :usual, pipe) == show.fundamental * pipe.note + pipe.bend
+  claim pipe_pitch(show, :up, pipe) == 2 * show.fundamental * pipe.note + pipe.bend
+  claim sung_pitch(show, :usual, singer, error, 1)
+    == show.fundamental * show.note_of(singer) + error
+  claim sung_pitch(show, :up, singer, error, 1)
+    == 2 * show.fundamental * show.note_of(singer) + error
+}
