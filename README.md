@@ -20,6 +20,8 @@ It's a web page that synthesizes its own sound, written in Stet. Stet's pages ar
 
 There are five shows, from one sour singer to four who can only be heard together. Each allows 5 to 8 breaths, and hearing one again is free. If you want help, the page will count for you, cross off what's ruled out, or suggest the next breath. The browser remembers every round, and the fewest breaths in which each show has rung. If a friend's link interrupts a round, a button offers to resume it. A reload goes to the show and quartet that were last played in any tab. New quartet draws afresh, so it may repeat the errors, which in the first show is about one time in 32.
 
+If a small speaker loses the low notes, switch on **Octave up**, beside the mute button.
+
 ## The rules that it keeps
 
 A tuning step is a quarter of a hertz, and a breath is four seconds. Every pitch is a whole number of steps, so a breath always holds a whole number of pulses. The proofs are about calls that return, and don't rule out a panic. They stop at the rules' files: that the page passes them the right values, and draws what they give back, is only tested.
@@ -31,7 +33,7 @@ A tuning step is a quarter of a hertz, and a breath is four seconds. Every pitch
 
 **The drawn pulses match the synthesized frequencies.**
 - Proved: a breath's tones are the pipe and each singer's eight harmonics, and they hold their pitches for four seconds. Its counts are exactly the distances from the pipe's tone to the tones that are less than 25 Hz from it, and there's at least one. Against a true pipe, sharp and flat give the same count. The chord has the singers' pitches as they are, and the finale's tones start there and end where the corrections send them.
-- Only tested: how loud each tone is, making the samples, playing them and drawing them. The tests measure the samples for every setting of every pipe, and read back the beads for every count from 0 to 16. test/speaker.py records what Chromium's Web Audio puts out in the first show, and checks its pitches, and that it swells when the beads do.
+- Only tested: how loud each tone is, making the samples, playing them and drawing them. The tests measure the samples for every setting of every pipe in both octaves, and read back the beads for every count from 0 to 16. test/speaker.py records what Chromium's Web Audio puts out in the first show, and checks its pitches, and that it swells when the beads do.
 
 **The throbs at the pipe's notes are slow enough to count.**
 - Proved: none against the pipe has more than 16 pulses, which is four a second.
@@ -80,8 +82,11 @@ A tuning step is a quarter of a hertz, and a breath is four seconds. Every pitch
 - Only tested: that the suggested setting is the first in that order, which is compared with a slow model. So are the sentences, when they appear, and that a round that was saved by an older version has them.
 
 **Octave up raises every sound by an octave, and changes no quartet, breath spent, mark, verdict or record.** It doubles the true notes of the chord and the pipe. A step is still a quarter of a hertz, so errors and bends aren't doubled, and a breath has the same pulses in either octave: D4 1 sharp is 294.25 Hz, and D5 1 sharp is 588.25 Hz. A sound that's playing finishes as it began. The switch is off at first, is remembered, is shared between tabs, and isn't in a challenge link.
+- Proved: the true notes double, and the errors and bends stay as they were. What's proved above of the tones, their counts and when the chord rings holds in both octaves. A round holds no octave, so its breaths and verdict can't depend on it.
+- Only tested: that each button plays in the chosen octave, that the pipe shows the frequency that it plays, that a flip leaves a sound and the saved rounds alone, and the remembering and sharing.
+- Like mute, it's behind How to play while that's open.
 
-**A note has just one name on the page at any moment.** Names and frequencies follow Octave up at once, even in a hint or a report that's showing, and for a breath that's still sounding in the other octave.
+**A note has just one name on the page at any moment.** Names and frequencies follow Octave up at once, even in a hint or a report that's showing, and for a breath that's still sounding in the other octave. This is only tested.
 
 **Mute silences every tab, and a new sound cuts off the last.** This is only tested.
 
