@@ -24,61 +24,66 @@ If a small speaker loses the low notes, switch on **Octave up**, beside the mute
 
 ## The rules that it keeps
 
-A tuning step is a quarter of a hertz, and a breath is four seconds. Every pitch is a whole number of steps, so a breath always holds a whole number of pulses. The proofs are about calls that return, and don't rule out a panic. They stop at the rules' files: that the page passes them the right values, and draws what they give back, is only tested.
+A tuning step is a quarter of a hertz, and a breath is four seconds. Every pitch is a whole number of steps, so a breath always holds a whole number of pulses. A *quartet* is one set of four errors, dealt from the *seed* in its link. A *round* is the play of one quartet, and its *take* is the one time that it's sung. A *setting* is a note of the pipe and its bend, and a breath's *counts* are the pulses in each of its throbs.
+
+Two gaps apply to all of these rules:
+- The proofs cover the calculations, and don't rule out a panic in one. That the page gives them the right values, and shows their answers, is only tested.
+- They cover what a save holds, but not whether the browser keeps it. A browser that crashes can lose the last minute of play, and two tabs that save within a few milliseconds can lose one save. Either can give back a breath or a take, and the player isn't told. Nor are they told if what's saved is damaged, and the page starts afresh.
 
 **Each singer's error is a fixed whole number of steps.**
-- Proved: it's from 5 flat to 5 sharp, and no move in a round changes it. Every clue stays true of those errors. A round that's saved with its own seed comes back exactly as it was.
+- Proved: it's from 5 flat to 5 sharp, and no move in a round changes it. Every breath's counts stay true of those errors. Replaying a round's moves, with its seed, gives exactly the same round.
 - Checked by the compiler: the page can start a round only by replaying moves.
 - Only tested: that the page saves each round with the right seed as soon as it's dealt, and reads it back from the browser.
 
 **The drawn pulses match the synthesized frequencies.**
-- Proved: a breath's tones are the pipe and each singer's eight harmonics, and they hold their pitches for four seconds. Its counts are exactly the distances from the pipe's tone to the tones that are less than 25 Hz from it, and there's at least one. Against a true pipe, sharp and flat give the same count. The chord has the singers' pitches as they are, and the finale's tones start there and end where the corrections send them.
+- Proved: a breath sounds the pipe and each singer's eight harmonics, at steady pitches, for four seconds. It has one count for each harmonic that's less than 25 Hz from the pipe, and there's always at least one. That count is the number of steps between them, so against a true pipe, sharp and flat give the same count.
+- Proved: "Hear the chord" has the singers' real pitches. The take starts on those, and ends where the corrections send them.
 - Only tested: how loud each tone is, making the samples, playing them and drawing them. The tests measure the samples for every setting of every pipe in both octaves, and read back the beads for every count from 0 to 16. test/speaker.py records what Chromium's Web Audio puts out in the first show, and checks its pitches, and that it swells when the beads do.
 
 **The throbs at the pipe's notes are slow enough to count.**
-- Proved: none against the pipe has more than 16 pulses, which is four a second.
+- Proved: no throb against the pipe has more than 16 pulses, which is four a second.
 - Checked on every deal, by a check that's proved to be enough: two singers who share one of the pipe's notes throb no faster than that against each other. Higher overtones, which the pipe can't reach, may churn faster, at up to 17.5 pulses a second.
 
 **Until they sing, the page shows nothing of the errors beyond what the breaths sound like, and never whose throb is whose.**
 - Proved: a breath's counts are listed slowest first, whoever makes them.
-- Only tested: all the rest. In each show, test/secrecy.py plays two quartets side by side, with hints, help and the check of their working, on breaths that have the same counts and the same blend in both. All of their markup has to agree at each moment that it samples. From the take to the verdict, only the graph of their pitches may differ.
-- The sign draws the blend that's really heard, whose shape depends on whether two singers are on the same side of the pipe. The counts don't say that, and the help doesn't use it.
+- Only tested: all the rest. In each show, test/secrecy.py plays two different quartets side by side, with every kind of help, on breaths that throb alike in both. The two pages have to be identical whenever it looks. From the take to the verdict, only the graph of their pitches may differ.
+- The sign above the stage draws all of a breath's throbs blended, as they're really heard. Its shape depends on whether two singers are on the same side of the pipe. The counts don't say that, and the help doesn't use it.
 - This is about what's shown, and a determined player may find the answer. The sound has every singer's real pitch in it, a link can be sung in a private window, and its seed gives the answer to anyone who runs the code.
 
 **There are only so many breaths, and one take.**
-- Proved: a round never has more clues than breaths, never pays for a setting twice, and never refuses a note of the pipe while it's unsung and has a breath left. No move gives a breath back, and none changes a round that's been sung. That includes the moves taken in from another tab.
-- Proved: no save gives a breath back or changes a take, however far behind its tab is. Only a first take that has rung sets a record, and a slower one doesn't replace it.
+- Proved: a round never spends more breaths than its show allows, never pays for a setting twice, and never refuses a note of the pipe while it's unsung and has a breath left. No move gives a breath back, and none changes a round that's been sung. That includes the moves taken in from another tab.
+- Proved: a save keeps every breath and take that's already saved, however far behind its tab is. Only a quartet's first take can set a record, and only if it rings. One that took more breaths doesn't replace the record.
 - Only tested: that tabs with the same quartet share its breaths, its marks and its take, and that what's sung is what the tab shows.
 
 **Nothing that the player has done is lost.**
 - Proved: saving one quartet changes nothing that's saved of any other.
-- Only tested: that a link to an earlier quartet finds it as it was left, that every unfinished round is offered again, that a tab that has slept doesn't save old marks, and that the player is told when a save fails.
-- Each round takes about 200 bytes and none is ever dropped, so a browser has room for some 25,000, or fewer with pencil marks. If two tabs save within a few milliseconds of each other, the browser may lose one save.
+- Only tested: that a link to an earlier quartet finds it as it was left, that an unfinished round is offered again in its own show, that a tab which the browser had put to sleep doesn't save old marks, and that the player is told when a save fails.
+- Each round takes about 200 bytes and none is ever dropped, so a browser has room for some 25,000, or fewer with pencil marks.
 
 **The answer is judged on the four corrections alone.**
 - Proved: a round rings exactly when each correction undoes its singer's error, which is exactly when all four end on their true notes. So four singers who are all off in proportion are still wrong.
 - Only tested: that each of the 44 marks gives the right correction, and that a round can be won muted or with no speaker.
 
 **No round needs luck.**
-- Proved: as many singers are off as the show says. Their real errors are never among those that the clues rule out, and are always among those that the notebook offers for a breath that meets them.
-- Checked on every deal, by checks that are proved to be enough: the pipe can tell the quartet from every other with as many singers off, somebody is at least two steps off, and the chord hasn't just changed key.
-- Only tested: that every show has quartets that pass those checks, and that the page crosses off the right marks. A test follows the hints through every quartet of every show, and each that can be dealt is settled with a breath to spare.
+- Proved: as many singers are off as the show says. The breaths never rule out a singer's real error, and the notebook always offers it for a breath on one of his notes.
+- Checked on every deal, by checks that are proved to be enough: trying every setting of the pipe would tell the quartet from every other with as many singers off. Somebody is at least two steps off, and the four haven't just moved to another key together.
+- Only tested: that a show's few breaths are enough. A test follows the hints from the first breath, and they settle every quartet that can be dealt with a breath to spare. It's also only tested that every show has quartets to deal, and that the page crosses off the right marks.
 
 **The notebook offers an error only if the note's other singers could then make the remaining throbs.** It ignores other breaths, and how many are off.
 - Proved: it offers a singer just the errors that he has in some quartet that gives that breath's counts.
 
 **Pencil marks never affect what's sung or how it's judged, and none is lost.** They belong to their quartet, are shared between tabs, and are enough to make a round unfinished. A tab that has slept doesn't undo another's. Pencilling and choosing never change each other. After the take they stay, and can't be changed.
-- Proved: pencilling in or rubbing out changes that one mark and no other, in any quartet, and changes nothing if the round that it's given has been sung. A round holds no pencil marks, so its verdict can't depend on them.
-- Only tested: that the page saves and shares them, learns of another tab's take first, and offers their round again. So is telling them from chosen, crossed off and true, in high contrast and in what a screen reader is given.
+- Proved: pencilling in or rubbing out changes that one mark and no other, in any quartet, and changes nothing once the tab knows that the round has been sung. A round holds no pencil marks, so its verdict can't depend on them.
+- Only tested: that the page saves and shares them, learns of another tab's take first, and offers their round again. So is that a pencil mark can be told from one that's chosen, crossed off or true, even in high contrast or by screen reader.
 - They're saved apart from the rounds, at about 30 bytes a mark, so that a tab with an older version of the page can't drop them.
 
 **The check knows only what's been heard, and every reason that it gives is true.** A mark is possible if some quartet has it that fits the breaths and the number of singers off. For each singer with pencil marks, the check names the fewest breaths that rule out each impossible one, taking the earliest among equally few. It says whether a possible mark is missing, but not which or how many. It's unavailable with nothing pencilled, during a breath's first hearing and after the take. Its report goes when a pencil mark changes, a breath is spent, the take is sung or the quartet changes.
-- Proved: it reports on just the singers who have pencil marks, lists just their impossible ones, and says that one is missing exactly when it is. The breaths that it names were among those it was given, they rule the mark out, and no fewer would. It names none only for "in tune" when all four are off. It never calls a real error impossible. It's given only the show, the breaths' counts and the pencil marks.
+- Proved: it reports on just the singers who have pencil marks, lists just their impossible ones, and says that one is missing exactly when it is. The breaths that it names were really blown, they rule the mark out, and no fewer would. The only mark that needs no breath to rule it out is "in tune", when all four are off. It never calls a real error impossible. Its report depends only on the show, the breaths' settings and counts, and the pencil marks.
 - Only tested: which of equally few breaths it names, which is compared with a slow model. So are the report's sentences, and when it comes and goes.
 - As with crossing off, a breath counts as heard if another sound has cut it off, or if it was blown in another tab.
 
 **Every sour take is explained, with the verdict and no sooner.** The explanation is the earliest breath that the marks contradict, or else that they have the wrong number of singers off, or else the first untried setting that would have told them from the truth. Settings go from the lowest note up, and on each note true, flat, sharp.
-- Proved: a quartet that's been dealt has an explanation exactly when its marks are wrong. It's of the first kind that applies, its counts and numbers are true, a breath that's blamed is the earliest, and a setting that's suggested is untried.
+- Proved: wrong marks always get an explanation, and right ones never do. It's the first of those three kinds that applies, and its counts and numbers are true. A breath that it blames is the earliest, and a setting that it suggests is untried.
 - Only tested: that the suggested setting is the first in that order, which is compared with a slow model. So are the sentences, when they appear, and that a round that was saved by an older version has them.
 
 **Octave up raises every sound by an octave, and changes no quartet, breath spent, mark, verdict or record.** It doubles the true notes of the chord and the pipe. A step is still a quarter of a hertz, so errors and bends aren't doubled, and a breath has the same pulses in either octave: D4 1 sharp is 294.25 Hz, and D5 1 sharp is 588.25 Hz. A sound that's playing finishes as it began. The switch is off at first, is remembered, is shared between tabs, and isn't in a challenge link.
@@ -88,7 +93,7 @@ A tuning step is a quarter of a hertz, and a breath is four seconds. Every pitch
 
 **A note has just one name on the page at any moment.** Names and frequencies follow Octave up at once, even in a hint or a report that's showing, and for a breath that's still sounding in the other octave. This is only tested.
 
-**Mute silences every tab, and a new sound cuts off the last.** This is only tested.
+**Mute silences every tab, and a new sound cuts off the last one in its own tab.** This is only tested.
 
 **The choices show in a high-contrast mode, and nothing is told only to a hovering mouse.** This is only tested.
 
