@@ -34,3 +34,26 @@ All of it was on the built page in Chromium, served from a subfolder.
 - **Links and storage:** negative seeds and those at the ends of 64 bits, and blocked storage. With 24,000 saved rounds, a move took under a quarter of a second.
 - **Controls:** double clicks and taps on buttons that get replaced, arrows over the shows and rulers, a verdict that arrives behind How to play, no clipboard, dark mode, and widths from 320 to 1920 px.
 - **Limits that README.md names:** cutting a breath off does cross marks off early, and a new sound doesn't cut off another tab's. Neither hurts a player. I left alone those that the owner has settled.
+
+## 2027-01-09, a second review, of 3ac11ed
+
+I found no new bug. The code hasn't changed since the review above, so its bug and its gaps are still open.
+
+### Gaps, for the owner to decide
+
+I saw each of these. None loses a breath, a mark or a record.
+
+- **On a slow phone, a double tap on Sing it! cuts off the take.** At 375 by 667, with the processor slowed four times, open `?show=1&quartet=1`, blow D4 true and choose Lead 2 sharp. Scroll to the bottom, and tap Sing it! twice, 0.2 seconds apart. The page scrolls, and the second tap presses Hear again. The breath plays in place of the take, and "Still sour" shows at once. A sour take can't be heard again. At full speed that double tap is harmless, but taps half a second apart do the same.
+- **After Back, a breath sounds without its drawing.** Blow D4 true, go to another site half a second later, and come back after five seconds. The other three seconds of the breath play, but its beads are already all drawn.
+- **"Locked and ringing" stays beside "Still sour".** Sing a sour take and press Hear it in tune. When that has ended, the sign still shows the perfect chord, in place of the graph of the player's own take.
+- **A long report can end out of sight.** At 1366 by 625, with five breaths of The Last Chord and six pencil marks for each singer, the panel is pinned and taller than the window. The report's last lines and Sing it! show only once the page is scrolled to near the end of the notebook.
+
+### What I tried
+
+All of it was on the released page in Chromium, and was chosen to be what the first review didn't list.
+
+- **Hints, coaching and deals, against a separate model:** 306 random rounds of all five shows. All 1,834 hints were a best setting, or rightly said that there was none to blow, and all 430 tips from the first show's coach were true. The 161 rounds that followed only the hints were settled with a breath to spare. Every quartet was sour and had no twin, and every take's graph was right.
+- **Older versions:** rounds saved by the build from before Octave up came back as they were in all five shows, and its open tab lost nothing that the new one had saved. A round from the first finished build came back too. With the switch off, 16 chords, breaths, takes and encores had the same samples in all three builds. I didn't listen either.
+- **History and links:** Back when the browser has dropped the page, which didn't bring back stale marks or switches. Links with index.html, a tracking parameter or a fragment. Resume went round four unfinished quartets in order, across reloads.
+- **A slow device:** with the processor slowed six times and every breath spent, the longest freeze was 1.3 seconds, at the take, and the verdict kept time with the sound. Double taps on Got it, Next show and New quartet spent no breath. Memory didn't grow over 120 encores.
+- **Screens and keys:** phones on their side, short laptop windows, 24 px text, Chromium's forced dark mode, and where the focus goes after a breath, a take, Next show and Escape.
