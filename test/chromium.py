@@ -6,6 +6,7 @@ import json
 import os
 import pathlib
 import shutil
+import signal
 import subprocess
 import tempfile
 import threading
@@ -37,6 +38,7 @@ class Chromium:
             ["sh", "-c", 'exec "$@" 3<&0 4>&1 </dev/null >/dev/null 2>&1', "sh", program, *flags],
             stdin=subprocess.PIPE,
             stdout=subprocess.PIPE,
+            start_new_session=True,
         )
         self.unread = b""
         self.events = []
@@ -61,16 +63,22 @@ class Chromium:
         return message["result"]
 
     def close(self):
-        self.call("Browser.close")
+        if self.process.returncode is None:
+            self.call("Browser.close")
+            self.process.communicate(timeout=60)
+
+    def kill(self):
+        """Ends all of this browser's processes at once, as a crash would."""
+        os.killpg(self.process.pid, signal.SIGKILL)
         self.process.communicate(timeout=60)
 
 
 class Tab:
-    """A tab with storage of its own. Any method that isn't here is one of rig.js's."""
+    """A private tab has storage of its own. Any method that isn't here is one of rig.js's."""
 
-    def __init__(self, chromium, site):
+    def __init__(self, chromium, site, is_private=True):
         self.site, self.chromium = site, chromium
-        self.storage = chromium.call("Target.createBrowserContext")
+        self.storage = chromium.call("Target.createBrowserContext") if is_private else {}
         target = chromium.call("Target.createTarget", url="about:blank", **self.storage)
         self.session = chromium.call("Target.attachToTarget", flatten=True, **target)["sessionId"]
         chromium.call("Page.enable", self.session)
@@ -108,13 +116,23 @@ class PageTest(unittest.TestCase):
         files = functools.partial(QuietFiles, directory=os.environ["SITE"])
         cls.server = http.server.ThreadingHTTPServer(("127.0.0.1", 0), files)
         threading.Thread(target=cls.server.serve_forever, daemon=True).start()
+        cls.site = f"http://127.0.0.1:{cls.server.server_port}"
+        cls.chromium = cls.start_chromium(cls.new_profile())
+
+    @classmethod
+    def new_profile(cls):
         profile = tempfile.mkdtemp()
         cls.addClassCleanup(shutil.rmtree, profile, ignore_errors=True)
-        cls.chromium = Chromium(profile)
-        cls.addClassCleanup(cls.chromium.close)
+        return profile
+
+    @classmethod
+    def start_chromium(cls, profile):
+        chromium = Chromium(profile)
+        cls.addClassCleanup(chromium.close)
+        return chromium
 
     def open_quartet(self, show, seed):
-        tab = Tab(self.chromium, f"http://127.0.0.1:{self.server.server_port}")
+        tab = Tab(self.chromium, self.site)
         self.addCleanup(tab.close)
         tab.visit(f"/?show={show}&quartet={seed}")
         return tab
