@@ -28,7 +28,7 @@ A tuning step is a quarter of a hertz, and a breath is four seconds. Every pitch
 
 Two gaps apply to all of these rules:
 - The proofs cover the calculations, and don't rule out a panic in one. That the page gives them the right values, and shows their answers, is only tested.
-- They cover what a save holds, but not whether the browser keeps it. A browser that crashes can lose the last minute of play, and two tabs that save within a few milliseconds can lose one save. Either can give back a breath or a take, and the player isn't told. Nor are they told if what's saved is damaged, and the page starts afresh.
+- They cover what a save holds, but not whether the browser keeps it. Two tabs that save within a few milliseconds can lose one save, and a crash has the limits that are given below. Either can give back a breath or a take, and the player isn't told. Nor are they told if what's saved is damaged, and the page starts afresh.
 
 **Each singer's error is a fixed whole number of steps.**
 - Proved: it's from 5 flat to 5 sharp, and no move in a round changes it. Every breath's counts stay true of those errors. Replaying a round's moves, with its seed, gives exactly the same round.
@@ -59,6 +59,13 @@ Two gaps apply to all of these rules:
 - Proved: saving one quartet changes nothing that's saved of any other.
 - Only tested: that a link to an earlier quartet finds it as it was left, that an unfinished round is offered again in its own show, that a tab which the browser had put to sleep doesn't save old marks, and that the player is told when a save fails.
 - Each round takes about 200 bytes and none is ever dropped, so a browser has room for some 25,000, or fewer with pencil marks.
+
+**A crash takes back no breath, mark, pencil mark, take or record that's more than five seconds old.** The page comes back to the quartet that was played last. Every save is copied to a backup in IndexedDB, and the page shows nothing until it has read that.
+- Proved: putting back a backup's rounds never gives back a breath or changes a take. They're put back whole unless they would.
+- Only tested: making the backup, telling that it's ahead of the other saves, and putting back its pencil marks. test/crash.py kills a real Chromium. It's also only tested that what an older version of the page saved is still there.
+- A crash can lose a move until its backup is on disk, which usually takes well under a second.
+- It can lose the last minute of play if the backup wasn't written or can't be read. That happens if the browser refuses IndexedDB, takes over ten seconds to read it as the page opens, or has a full disk. It also goes for a move whose tab was closed in the same instant, and for a tab that's still running an older version of the page, which makes no backup.
+- Mute, Octave up and the switches for help aren't in the backup, so a crash can undo their last minute.
 
 **The answer is judged on the four corrections alone.**
 - Proved: a round rings exactly when each correction undoes its singer's error, which is exactly when all four end on their true notes. So four singers who are all off in proportion are still wrong.
@@ -105,7 +112,7 @@ The page is all in site/src. The scripts in test/ run the built page in Chromium
 
 - **The rules** have no vars or views: tuning, shows, pulses, deduction, deal, round, pencil, working, hindsight and saved.
 - **The sound** is a list of sine tones (sounds), which becomes samples (synth) and a drawn loudness (loudness). Only speaker touches Web Audio.
-- **The state** is in game, playback, hints and preferences.
+- **The state** is in game, playback, hints and preferences, and backup keeps a copy of what game saves.
 - **The views** start at app. Their sentences and shapes come from words, advice and ribbon.
 
 It uses Stet's look, icons, tabs, dialog, toasts and list_keys. It leaves out extra/data_table, since the notebook is a short list of drawings with nothing to sort or filter. It also leaves out tooltips, since the help has to show on a phone, and shortcuts, since the controls are ordinary buttons, checkboxes and radio groups that already work from the keyboard.

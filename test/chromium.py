@@ -84,12 +84,15 @@ class Tab:
         chromium.call("Page.enable", self.session)
         chromium.call("Page.addScriptToEvaluateOnNewDocument", self.session, source=RIG)
 
-    def visit(self, address):
+    def load(self, address):
         chromium = self.chromium
         chromium.events.clear()
         chromium.call("Page.navigate", self.session, url=self.site + address)
         while not any(event["method"] == "Page.loadEventFired" for event in chromium.events):
             chromium.events.append(chromium.receive())
+
+    def visit(self, address):
+        self.load(address)
         self.ready()
 
     def run(self, code):

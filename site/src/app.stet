@@ -25,6 +25,10 @@ claim never uses round.Round.new except [saved.Moves.replay]
 with Speaker = BrowserSpeaker {}
 
 view Page() {
+  if game.is_open { <Theater/> }
+}
+
+view Theater() {
   var is_guide_open = false
 
   <div class="theater light">

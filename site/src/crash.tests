@@ -1,6 +1,6 @@
 import random
 import test_tabs { BrowserTab, css, open_blank_tab, open_tab, wait }
-import ./helpers { FakeSpeaker, pencil_in, pencilled, sing }
+import ./helpers { FakeSpeaker, blow, pencil_in, pencilled, sing }
 import ./speaker { Speaker }
 
 with test_tabs, Speaker = FakeSpeaker {}
@@ -81,4 +81,64 @@ test "whatever was played, and however far back a crash takes the browser, nothi
       expect rounds_at_links(crash(tab, on_disk)) == played
     }
   }
+}
+
+test "two tabs that start together after a crash both have the round, and keep their own links" {
+  tab = open_tab(links[0])
+  on_disk = stored_texts(tab)
+  blow(tab, "D4")
+  one = crash(tab, on_disk)
+  one.visit("/?show=3&quartet=7")
+  other = open_tab(links[0])
+  expect one.texts(css("#show-title")) == ["Hide and Seek"]
+  expect other.texts(css(".breaths")) == ["5 breaths left"]
+}
+
+// These are the texts that the page saved before it made backups.
+fn store_as_the_older_page_did(tab: BrowserTab) {
+  first = `{"seed":1,"blown":[{"note":6,"bend":0}],`
+    + `"corrections":{"bass":0,"baritone":0,"lead":2,"tenor":0},"is_sung":true}`
+  third = `{"seed":7,"blown":[{"note":2,"bend":0}],`
+    + `"corrections":{"bass":0,"baritone":0,"lead":0,"tenor":0},"is_sung":false}`
+  evening = `{"current":"hide_and_seek","rounds":{"bad_apple":`
+    + first
+    + `,"hide_and_seek":`
+    + third
+    + `},"earlier":[],"fewest_breaths":{"bad_apple":1}}`
+  marks = `{"quartets":[[["hide_and_seek",7],[{"singer":"bass","error":-3}]]]}`
+  tab.store(:local, "evening", evening)
+  tab.store(:local, "pencil marks", marks)
+}
+
+test "all that an older page saved is there, even if it did so after this one had made a backup" {
+  tab = open_blank_tab()
+  if each(false, true) { open_tab(links[0]).close() }
+  store_as_the_older_page_did(tab)
+  tab.visit("/")
+  expect tab.texts(css("#show-title, .breaths, .entry strong"))
+    == ["Hide and Seek", "7 breaths left", "F3, true"]
+  expect pencilled(tab) == ["Bass ♭3"]
+  tab.click(css("[role=tab]", showing: "One Bad Apple"))
+  expect tab.texts(css("#verdict")) == ["It rings!"]
+  expect tab.name_of(css(".record")) == "Rung in 1 breath"
+}
+
+test "a backup doesn't undo what an older page has played since the crash" {
+  tab = open_tab(links[0])
+  tab.click("Bass is 1 flat")
+  restarted = crash(tab, Map())
+  store_as_the_older_page_did(restarted)
+  restarted.visit("/")
+  expect restarted.texts(css(".breaths")) == ["7 breaths left"] and pencilled(restarted).size == 1
+}
+
+test "a backup that's behind, or damaged, takes nothing back" {
+  tab = open_tab(links[0])
+  pencil_in(tab, ["Lead 2 sharp"])
+  behind = tab.stored_file("backup")?.body else panic("there's no backup")
+  pencil_in(tab, ["Lead 2 sharp", "Lead 2 flat"])
+  tab.click("Lead is 2 flat")
+  tab.store_file("backup", behind[..each(behind.size, 40)])
+  tab.reload()
+  expect pencilled(tab) == ["Lead ♭2"] and tab.is_checked("Lead is 2 flat")
 }

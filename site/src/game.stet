@@ -1,28 +1,37 @@
 // The round that's being played, and the things that the player can do in it.
+import json
 import router
 import storage
+import ./backup { Backup }
 import ./pencil { Candidate, PencilMarks }
 import ./playback
 import ./preferences
 import ./pulses { Bend, Pipe, singers_on }
 import ./round { Round }
-import ./saved { Evening }
+import ./saved { Evening, Moves }
 import ./shows { Show }
 import ./sounds
 import ./tuning { Singer, Steps }
 
 const seed_count = 1_000_000
+const evening_key = "evening"
+const pencil_key = "pencil marks"
 
 // What the sign above the stage is showing.
 pub type Sign = welcome | blend(Pipe) | slide(Round)
 
-live evening = storage.slot("evening", Evening(), on.outside_change: catch_up())
-live pencil_marks = storage.slot("pencil marks", PencilMarks())
+live evening = storage.slot(evening_key, Evening(), on.outside_change: catch_up())
+live pencil_marks = storage.slot(pencil_key, PencilMarks())
+live save_count = storage.slot("save count", 0, shows_notice: false)
 
-pub var seed = linked_seed() else latest_seed(first_show())
-pub var round = @evening.value.moves(first_show(), @seed).replay(first_show())
+// Nothing is shown until the page has got back whatever a crash took. The next four vars get their
+// real values then.
+pub var is_open = false
+
+pub var seed = 0
+pub var round = Moves { seed: @seed }.replay(:bad_apple)
 pub var pipe = first_pipe(@round.show)
-pub var sign = sign_for(@round)
+pub var sign = Sign.welcome
 
 // Whether the latest blow spent a breath, or began one again that was still on its first hearing.
 pub var is_first_hearing = false
@@ -59,13 +68,32 @@ fn latest_seed(show: Show) -> Int { @evening.value.rounds.get(show.name)?.seed e
 // The first quartet is saved before anyone can hear it, which fixes its errors. Once a link has
 // been followed it's dropped, so that a reload goes to wherever the player has got.
 task settle_in {
-  save()
+  if await backup.read() is some(found) { recover(found) }
+  begin(first_show(), linked_seed() else latest_seed(first_show()))
+  @is_open = true
   if router.query("show") is not none or linked_seed() is not none { router.replace("?") }
+}
+
+// A backup that's ahead of the slots has saves that a crash took from them.
+fn recover(found: Backup) {
+  check_other_tabs()
+  @save_count.read_again()
+  if found.save_count <= @save_count.value { return }
+  later = json.try_decode<Evening>(found.evening) else return
+  if not @evening.change(it => it.advance_to(later)) { return }
+  if json.try_decode<PencilMarks>(found.pencil_marks) is some(marks) { @pencil_marks.set(marks) }
+  @save_count.set(found.save_count)
 }
 
 fn save() {
   (own_seed, own_round) = (@seed, @round)
   @evening.change(it => it.record(own_seed, own_round))
+  @save_count.change(it => it += 1)
+  backup.write(Backup {
+    save_count: @save_count.value,
+    evening: Storage.get(:local, evening_key) else "",
+    pencil_marks: Storage.get(:local, pencil_key) else "",
+  })
 }
 
 // Tabs that have the same quartet share its breaths, its marks and its one take.

@@ -185,6 +185,35 @@ pub fn Evening.record(edit self, seed: Int, round: Round) {
   }
 }
 
+// Becomes a later copy of this evening, unless that would give back a breath or change a take.
+// Returns false if it would.
+pub fn Evening.advance_to(edit self, later: Evening) -> Bool {
+  claim result == every show: Show {
+    every seed: Int {
+      later.moves(show, seed).follows((old self).moves(show, seed))
+    }
+  }
+
+  claim identical(self, if result { later } else { old self })
+
+  is_later = @earlier.all(((show, seed), _) => later.has_kept(self, show, seed))
+    and Show.all.all(show => {
+      if @rounds.get(show.name) is some(latest) {
+        later.has_kept(self, show, latest.seed)
+      } else {
+        true
+      }
+    })
+
+  if is_later { self = later }
+  is_later
+}
+
+fn Evening.has_kept(self, before: Evening, show: Show, seed: Int) -> Bool {
+  (now, then) = (@moves(show, seed), before.moves(show, seed))
+  if then.is_sung { now == then } else { then.blown.all(pipe => now.blown.has(pipe)) }
+}
+
 // Keeps whatever another tab has saved that these moves know nothing of.
 fn Moves.on_top_of(self, saved: Moves) -> Moves {
   if saved.is_sung { return saved }
