@@ -1,0 +1,38 @@
+import test_tabs { BrowserTab, css, open_tab, wait }
+import ./helpers { FakeSpeaker, blow, open_quartet }
+import ./speaker { Speaker }
+import ./tuning { Tuning }
+
+with test_tabs, Speaker = FakeSpeaker {}
+
+fn begin_a_sour_take() -> BrowserTab {
+  tab = open_quartet(:bad_apple, 1, Tuning { lead: -2 })
+  blow(tab, "D4")
+  tab.click("Lead is 2 sharp")
+  tab.click("Sing it!")
+  tab
+}
+
+test "a second tap doesn't cut off the take, then or later" {
+  tab = begin_a_sour_take()
+  stops = Speaker.stop.calls.size
+  second_show = css("[role=tab]", showing: "Double Trouble")
+  for control in ["Hear again", "Replay D4, true", "Hear the chord", second_show] {
+    wait(500ms)
+
+    // This reaches the control's handler even if it's disabled.
+    tab.fire_event(control, "click")
+    expect tab.count(css(".singing")) == 4 and tab.texts(css(".caption")) == ["Here it comes…"]
+  }
+
+  // The singers arrive 2.4 seconds into their take.
+  wait(300ms)
+  expect tab.count(css("#verdict")) == 0
+  wait(200ms)
+  expect tab.texts(css("#verdict")) == ["Still sour"]
+  wait(1s)
+  expect Speaker.play.calls.size == 2 and Speaker.stop.calls.size == stops
+  expect tab.has_text(css("[aria-selected=true]"), "One Bad Apple")
+  tab.click("Replay D4, true")
+  expect Speaker.play.calls.size == 3 and tab.count(css(".entry.sounding")) == 1
+}
