@@ -36,3 +36,30 @@ test "a second tap doesn't cut off the take, then or later" {
   tab.click("Replay D4, true")
   expect Speaker.play.calls.size == 3 and tab.count(css(".entry.sounding")) == 1
 }
+
+// This goes by Tab, so that it also meets any control that's added later, and those in How to play.
+test "no control but mute touches the take, or its quartet, before the verdict" {
+  set_time_limit(120s)
+  open_tab("/?show=1&quartet=55").click("Blow")
+  tab = begin_a_sour_take()
+  expect tab.is_visible("Resume an unfinished quartet")
+  stops = Speaker.stop.calls.size
+  key = each("space", "right")
+  var passes = 0
+  while passes < 2 {
+    tab.press("tab")
+    if tab.count(css("[aria-label=Mute]:focus")) == 1 {
+      passes += 1
+      continue
+    }
+
+    tab.press(key)
+    expect Speaker.play.calls.size == 3 and Speaker.stop.calls.size == stops
+    expect tab.count(css(".singing")) == 4 and tab.count(css("#verdict")) == 0
+  }
+
+  wait(2500ms)
+  expect tab.count(css("#verdict", text: "Still sour")) == 1
+    and tab.count(css(".sheepish.lead")) == 1
+  expect Speaker.play.calls.size == 3 and Speaker.stop.calls.size == stops
+}
