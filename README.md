@@ -100,7 +100,9 @@ Two gaps apply to all of these rules:
 
 **A note has just one name on the page at any moment.** Names and frequencies follow Octave up at once, even in a hint or a report that's showing, and for a breath that's still sounding in the other octave. This is only tested.
 
-**Mute silences every tab, and a new sound cuts off the last one in its own tab.** This is only tested.
+**Nothing that's pressed in its tab, except mute, cuts off a take before its verdict.** From Sing it! until then, every control that would start another sound or change the quartet is disabled, and a press isn't kept for later. Mute and Octave up work throughout. This is only tested.
+
+**Mute silences every tab, and at any other time a new sound cuts off the last one in its own tab.** This is only tested.
 
 **The choices show in a high-contrast mode, and nothing is told only to a hovering mouse.** This is only tested.
 

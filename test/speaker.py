@@ -132,11 +132,14 @@ class Speaker(PageTest):
                 tab = self.open_quartet(1, 1)
                 for name in clicks:
                     tab.click(name)
-                tab.wait(1)
+
+                # Only mute can stop a take before its verdict.
+                when = 3 if clicks[-1] == "Sing it!" and stop != "Mute" else 1
+                tab.wait(when)
                 tab.click(stop)
                 samples = tab.recording()
-                self.assertGreater(peak(samples, 0.9, 1), 0.1)
-                self.assertLess(peak(samples, 1.2), SILENCE)
+                self.assertGreater(peak(samples, when - 0.1, when), 0.1)
+                self.assertLess(peak(samples, when + 0.2), SILENCE)
 
     def test_a_new_breath_cuts_off_the_last_and_leaving_the_show_cuts_off_that(self):
         self.tab.click("Blow")

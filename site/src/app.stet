@@ -34,7 +34,7 @@ view Theater() {
   <div class="theater light">
     <header>
       <h1>"Who's " <em>"Flat"</em> " in the Quartet"</h1>
-      <button class="on-night" on.click={game.hear_chord()}>
+      <button class="on-night" disabled={playback.is_in_suspense} on.click={game.hear_chord()}>
         <Icon name={icons.music}/>
         "Hear the chord"
       </button>

@@ -3,6 +3,7 @@ import icons { Icon }
 import ./advice
 import ./game
 import ./hints
+import ./playback
 
 pub view Briefing() {
   <section class="paper" aria-labelledby="show-title">
@@ -36,6 +37,7 @@ pub view Resume() {
   if game.unfinished is not none {
     <button
       class="resume"
+      disabled={playback.is_in_suspense}
       on.click={
         game.resume()
         focus_briefing()

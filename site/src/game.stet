@@ -42,12 +42,11 @@ pub live pencilled = @pencil_marks.value.of(@round.show, @seed)
 pub live unfinished = @evening.value.unfinished(@round.show, @seed, @pencil_marks.value)
 
 // The verdict is held back until the singers have slid to their new notes, and so is any record.
-live is_in_suspense = playback.cue is some(:performance) and playback.is_sliding
-pub live has_verdict = @round.is_sung and not @is_in_suspense
+pub live has_verdict = @round.is_sung and not playback.is_in_suspense
 
 var records_before_take = Map<Text, Int>()
 
-pub live fewest_breaths = if @is_in_suspense {
+pub live fewest_breaths = if playback.is_in_suspense {
   @records_before_take
 } else {
   @evening.value.fewest_breaths
@@ -138,6 +137,7 @@ pub fn play_next(show: Show) {
 }
 
 fn begin(show: Show, new_seed: Int) {
+  if playback.is_in_suspense { return }
   playback.stop()
   @seed = new_seed
   @round = @evening.value.moves(show, new_seed).replay(show)
@@ -161,6 +161,7 @@ pub fn aim_at(singer: Singer) {
 pub fn bend_pipe(bend: Bend) { @pipe.bend = bend }
 
 pub fn blow(setting: Pipe) {
+  if playback.is_in_suspense { return }
   check_other_tabs()
   is_new = not @round.has_tried(setting)
   if not @round.blow(setting) { return }

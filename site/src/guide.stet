@@ -89,6 +89,7 @@ view Example() {
       />
     </label>
     <button
+      disabled={playback.is_in_suspense}
       on.click={playback.play(
         :example,
         sounds.breath(:bad_apple, preferences.octave, @errors, @pipe),

@@ -49,7 +49,7 @@ pub view PitchPipe() {
       <button
         id="blow"
         class="primary"
-        disabled={not game.round.can_blow(game.pipe)}
+        disabled={playback.is_in_suspense or not game.round.can_blow(game.pipe)}
         on.click={game.blow(game.pipe)}
       >
         <Dial/>

@@ -18,12 +18,19 @@ pub live breath_progress = min(@seconds / F64(breath_seconds), 1.0)
 // The singers are still on their way to their corrected notes.
 pub live is_sliding = @cue is some(:performance | :encore) and @seconds < synth.scoop_end
 
+// The player gets one take, so until it has reached its verdict, nothing may take its place.
+pub live is_in_suspense = @cue is some(:performance) and @is_sliding
+
 // Every tab shows the same mute button, so it has to silence them all.
 live muted = storage.slot("muted", false, on.outside_change: Speaker.stop())
 pub live is_muted = @muted.value
 
+pub fn play(new_cue: Cue, sound: Sound) {
+  if not @is_in_suspense { play_through(new_cue, sound) }
+}
+
 // A new sound cuts off the one before it.
-pub action play(new_cue: Cue, sound: Sound) {
+action play_through(new_cue: Cue, sound: Sound) {
   restart if running
 
   Speaker.stop()
@@ -49,7 +56,7 @@ fn start_speaker(sound: Sound) -> Duration {
 }
 
 pub fn stop() {
-  play.stop()
+  play_through.stop()
   Speaker.stop()
   @cue = none
 }

@@ -3,15 +3,19 @@
 import icons { Icon }
 import widgets/tabs
 import ./game
+import ./playback
 import ./shows { Show }
 
 pub view Program() {
+  live locked = Show.all.filter(show => playback.is_in_suspense and show != game.round.show)
+
   <tabs.Tabs
     id="shows"
     class="program"
     aria-label="Shows"
     items={Show.all}
     selected={game.round.show}
+    disabled={@locked.map(show => Int(show))}
     on.select={game.go_to(value)}
   >
     view label(show) {

@@ -13,15 +13,19 @@ fn begin_a_sour_take() -> BrowserTab {
   tab
 }
 
+fn leave_a_round_unfinished() {
+  tab = open_tab("/?show=1&quartet=55")
+  tab.click("Blow")
+  tab.close()
+}
+
 test "a second tap doesn't cut off the take, then or later" {
   tab = begin_a_sour_take()
   stops = Speaker.stop.calls.size
   second_show = css("[role=tab]", showing: "Double Trouble")
   for control in ["Hear again", "Replay D4, true", "Hear the chord", second_show] {
     wait(500ms)
-
-    // This reaches the control's handler even if it's disabled.
-    tab.fire_event(control, "click")
+    if tab.is_enabled(control) { tab.click(control) }
     expect tab.count(css(".singing")) == 4 and tab.texts(css(".caption")) == ["Here it comes…"]
   }
 
@@ -40,7 +44,7 @@ test "a second tap doesn't cut off the take, then or later" {
 // This goes by Tab, so that it also meets any control that's added later, and those in How to play.
 test "no control but mute touches the take, or its quartet, before the verdict" {
   set_time_limit(120s)
-  open_tab("/?show=1&quartet=55").click("Blow")
+  leave_a_round_unfinished()
   tab = begin_a_sour_take()
   expect tab.is_visible("Resume an unfinished quartet")
   stops = Speaker.stop.calls.size
@@ -62,4 +66,26 @@ test "no control but mute touches the take, or its quartet, before the verdict" 
   expect tab.count(css("#verdict", text: "Still sour")) == 1
     and tab.count(css(".sheepish.lead")) == 1
   expect Speaker.play.calls.size == 3 and Speaker.stop.calls.size == stops
+}
+
+test "what can't be pressed during the take says so, and mute and Octave up still work" {
+  leave_a_round_unfinished()
+  tab = begin_a_sour_take()
+  second_show = css("[role=tab]", showing: "Double Trouble")
+  for control in ["Hear again", "Replay D4, true", "Hear the chord", css(".resume"), second_show] {
+    expect tab.is_disabled(control)
+  }
+
+  stops = Speaker.stop.calls.size
+  tab.click("Octave up")
+  tab.click("Mute")
+  expect tab.texts(css(".entry strong")) == ["D5, true"] and Speaker.stop.calls.size == stops + 1
+  tab.click("How to play")
+  expect tab.is_disabled("Listen") and tab.count(css("#verdict")) == 0
+  wait(2500ms)
+  expect tab.is_enabled("Listen")
+  tab.click("Got it")
+  for control in ["Replay D5, true", "Hear the chord", css(".resume"), second_show] {
+    expect tab.is_enabled(control)
+  }
 }
