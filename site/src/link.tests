@@ -1,5 +1,8 @@
-import test_tabs { css, open_tab, wait }
+import test_tabs { BrowserTab, css, open_tab, wait }
+import ./deal { deal }
 import ./helpers { FakeSpeaker, blow, open_quartet }
+import ./shows { Show }
+import ./sounds
 import ./speaker { Speaker }
 import ./tuning { Tuning }
 
@@ -48,4 +51,48 @@ test "a link may have extra parameters, only a show or only a quartet" {
   tab.visit("/?show=3&quartet=8")
   tab.visit("/?quartet=7")
   expect tab.texts(css(".entry strong")) == ["F3, true"] and not tab.is_visible(notice)
+}
+
+// Two chords are the same only if their singers have the same errors.
+fn has_dealt(tab: BrowserTab, show: Show, seed: Int) -> Bool {
+  tab.click("Hear the chord")
+  Speaker.play.calls.last()?.args.sound == sounds.chord(show, :usual, deal(show, seed))
+}
+
+test "whatever gets into a link's numbers, the page says so, and takes nothing from the link" {
+  set_time_limit(120s)
+  stray = each(".", ")", "x", "e1", "%20", "%", "%FF", "%00", "%E2%80%8B", "?", "=", ";", "/")
+  tab = open_quartet(:double_trouble, 2, Tuning { lead: 3, tenor: -2 })
+  for query in [
+    "show={stray}3&quartet=17",
+    "show=3{stray}&quartet=17",
+    "show=3&quartet={stray}17",
+    "show=3&quartet=1{stray}7",
+    "quartet=17{stray}",
+  ] {
+    tab.visit("/?{query}")
+    expect tab.is_visible(notice) and has_dealt(tab, :double_trouble, 2)
+  }
+}
+
+test "a link's numbers are taken right up to their limits, and no further" {
+  tab = open_quartet(:double_trouble, 2, Tuning { lead: 3, tenor: -2 })
+  for query in [
+    "show=0",
+    "show=6",
+    "show=-1",
+    "show",
+    "quartet",
+    "quartet=-",
+    "quartet=9223372036854775808",
+    "quartet=-9223372036854775809",
+  ] {
+    tab.visit("/?{query}")
+    expect tab.is_visible(notice) and has_dealt(tab, :double_trouble, 2)
+  }
+
+  for index, seed in [0, -7, 1_000_000, Int.max_value(), Int.min_value()] {
+    tab.visit("/?show={index + 1}&quartet={seed}")
+    expect not tab.is_visible(notice) and has_dealt(tab, Show.all[index], seed)
+  }
 }
