@@ -67,6 +67,11 @@ Two gaps apply to all of these rules:
 - It can lose the last minute of play if the backup wasn't written or can't be read. That happens if the browser refuses IndexedDB, takes over ten seconds to read it as the page opens, or has a full disk. It also goes for a move whose tab was closed in the same instant, and for a tab that's still running an older version of the page, which makes no backup.
 - Mute, Octave up and the switches for help aren't in the backup, so a crash can undo their last minute.
 
+**A link that can't be read always says so.** It's damaged if it gives a show that isn't 1 to 5, or a quartet that isn't a whole number within 64 bits, and that includes an empty value. The page then opens as if there were no link, with a notice that stays until it's dismissed or the page is reloaded. A link may give only a show or only a quartet, and other parameters are ignored.
+- Proved: a link is refused exactly when it's damaged, and any other is read as just the show and the seed that it gives.
+- Only tested: finding those two values in the address, opening the right round, and the notice.
+- A link that has been cut short can't always be told from a good one. `?show=3&quartet=71` without its last digit is the link to quartet 7, and without its second half it's a link to the show.
+
 **The answer is judged on the four corrections alone.**
 - Proved: a round rings exactly when each correction undoes its singer's error, which is exactly when all four end on their true notes. So four singers who are all off in proportion are still wrong.
 - Only tested: that each of the 44 marks gives the right correction, and that a round can be won muted or with no speaker.
@@ -112,7 +117,7 @@ Nobody has listened to the sound yet. It has only been measured.
 
 The page is all in site/src. The scripts in test/ run the built page in Chromium, on a clock of their own.
 
-- **The rules** have no vars or views: tuning, shows, pulses, deduction, deal, round, pencil, working, hindsight and saved.
+- **The rules** have no vars or views: tuning, shows, pulses, deduction, deal, round, pencil, working, hindsight, link and saved.
 - **The sound** is a list of sine tones (sounds), which becomes samples (synth) and a drawn loudness (loudness). Only speaker touches Web Audio.
 - **The state** is in game, playback, hints and preferences, and backup keeps a copy of what game saves.
 - **The views** start at app. Their sentences and shapes come from words, advice and ribbon.

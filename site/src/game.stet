@@ -2,7 +2,9 @@
 import json
 import router
 import storage
+import widgets/toasts
 import ./backup { Backup }
+import ./link
 import ./pencil { Candidate, PencilMarks }
 import ./playback
 import ./preferences
@@ -16,6 +18,7 @@ import ./tuning { Singer, Steps }
 const seed_count = 1_000_000
 const evening_key = "evening"
 const pencil_key = "pencil marks"
+const damaged_link = "That link is damaged, so this may not be the quartet that you were sent."
 
 // What the sign above the stage is showing.
 pub type Sign = welcome | blend(Pipe) | slide(Round)
@@ -52,14 +55,6 @@ pub live fewest_breaths = if playback.is_in_suspense {
   @evening.value.fewest_breaths
 }
 
-// An address such as ?show=2&quartet=17 always deals the same quartet.
-fn linked_seed() -> Int? { router.query("quartet")?.to_int() }
-
-fn first_show() -> Show {
-  Show.all.first_where(show => router.query("show") == "{show.number()}")
-    else @evening.value.current
-}
-
 fn fresh_seed() -> Int { Random.below(seed_count) }
 
 fn latest_seed(show: Show) -> Int { @evening.value.rounds.get(show.name)?.seed else fresh_seed() }
@@ -68,9 +63,13 @@ fn latest_seed(show: Show) -> Int { @evening.value.rounds.get(show.name)?.seed e
 // been followed it's dropped, so that a reload goes to wherever the player has got.
 task settle_in {
   if await backup.read() is some(found) { recover(found) }
-  begin(first_show(), linked_seed() else latest_seed(first_show()))
+  (show_text, quartet_text) = (router.query("show"), router.query("quartet"))
+  linked = link.read(show_text, quartet_text)
+  show = linked?.show else @evening.value.current
+  begin(show, linked?.seed else latest_seed(show))
   @is_open = true
-  if router.query("show") is not none or linked_seed() is not none { router.replace("?") }
+  if linked is none { toasts.show(damaged_link, kind: :warning, duration: 0s) }
+  if show_text is not none or quartet_text is not none { router.replace("?") }
 }
 
 // A backup that's ahead of the slots has saves that a crash took from them.
