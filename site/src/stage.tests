@@ -101,3 +101,30 @@ test "the graph and the faces show who's still off, and then the chord locking" 
   expect tab.attribute(css(".pitch.tenor"), "points") == "0,18 98,18 168,0 560,0"
   expect tab.count(css(".beaming")) == 4 and tab.count(css(".locked")) == 1
 }
+
+// The graph's furthest pitch is 27 from true, and flat is downward.
+fn shows_the_lead_four_flat(tab: BrowserTab) -> Bool {
+  tab.texts(css(".caption")) == ["Somebody's still off"]
+    and tab.attribute(css(".pitch.lead"), "points") == "0,14 98,14 168,27 560,27"
+    and tab.count(css(".sheepish.lead")) == 1
+    and tab.count(css(".beaming, .locked, .confetti")) == 0
+}
+
+test "after Hear it in tune, the stage goes back to the player's own take" {
+  tab = open_quartet(:bad_apple, 1, Tuning { lead: -2 })
+  tab.click("Lead is 2 sharp")
+  sing(tab)
+  expect shows_the_lead_four_flat(tab)
+  tab.click("Hear it in tune")
+  wait(3s)
+  expect tab.texts(css(".caption")) == ["Locked and ringing"] and tab.count(css(".confetti")) > 0
+  wait(6s)
+  expect shows_the_lead_four_flat(tab)
+
+  tab.click("Hear it in tune")
+  wait(3s)
+  tab.click("Hear the chord")
+  expect tab.texts(css(".caption")) == ["Listen to it churn"] and tab.count(css(".singing")) == 4
+  wait(4100ms)
+  expect shows_the_lead_four_flat(tab)
+}
