@@ -128,3 +128,40 @@ test "after Hear it in tune, the stage goes back to the player's own take" {
   wait(4100ms)
   expect shows_the_lead_four_flat(tab)
 }
+
+test "however sounds follow a take or cut each other off, the stage ends up agreeing with it" {
+  set_time_limit(120s)
+  rings = each(false, true)
+  tab = open_quartet(:bad_apple, 1, Tuning { lead: -2 })
+  tab.set_frame_rate(2)
+  blow(tab, "D4")
+  tab.click(if rings { "Lead is 2 flat" } else { "Lead is 2 sharp" })
+  sing(tab)
+  in_tune = if rings { "Encore" } else { "Hear it in tune" }
+  replay = "Replay D4, true"
+  controls = [in_tune, "Hear the chord", replay, "Listen", "Mute"]
+
+  // A breath stays on the sign until the quartet next sings a take.
+  var shows_breath = false
+  for first in controls {
+    for second in controls {
+      for (control, seconds) in [(first, 3), (second, 9)] {
+        if control == "Listen" { tab.click("How to play") }
+        tab.click(control)
+        wait(1s * seconds)
+        if control == "Listen" { tab.click("Got it") }
+        shows_breath = control == replay or (shows_breath and control != in_tune)
+      }
+
+      if shows_breath {
+        expect tab.texts(css(".caption")) == ["What you hear at D4, true"]
+        expect tab.count(css(".resting")) == 4
+      } else if rings {
+        expect tab.texts(css(".caption")) == ["Locked and ringing"]
+        expect tab.count(css(".beaming")) == 4
+      } else {
+        expect shows_the_lead_four_flat(tab)
+      }
+    }
+  }
+}
