@@ -107,6 +107,8 @@ Two gaps apply to all of these rules:
 
 **Nothing that's pressed in its tab, except mute, cuts off a take before its verdict.** From Sing it! until then, every control that would start another sound or change the quartet is disabled, and a press isn't kept for later. Mute and Octave up work throughout. This is only tested.
 
+**After a sour take, the perfect chord shows only while Hear it in tune is sounding.** When that ends, the sign and the barbers go back to the player's own take. If another sound cuts it off, that one is shown, and the perfect chord doesn't come back. This is only tested.
+
 **Mute silences every tab, and at any other time a new sound cuts off the last one in its own tab.** This is only tested.
 
 **The choices show in a high-contrast mode, and nothing is told only to a hovering mouse.** This is only tested.

@@ -21,7 +21,7 @@ const pencil_key = "pencil marks"
 const damaged_link = "That link is damaged, so this may not be the quartet that you were sent."
 
 // What the sign above the stage is showing.
-pub type Sign = welcome | blend(Pipe) | slide(Round)
+pub type Sign = welcome | blend(Pipe) | slide
 
 live evening = storage.slot(evening_key, Evening(), on.outside_change: catch_up())
 live pencil_marks = storage.slot(pencil_key, PencilMarks())
@@ -40,6 +40,9 @@ pub var sign = Sign.welcome
 pub var is_first_hearing = false
 
 pub live pencilled = @pencil_marks.value.of(@round.show, @seed)
+
+// What the slide is of. The perfect chord takes the place of the player's own only while it sounds.
+pub live performed = if playback.cue is some(:encore) { @round.perfected() } else { @round }
 
 // A link can put a new quartet in the place of one that's under way.
 pub live unfinished = @evening.value.unfinished(@round.show, @seed, @pencil_marks.value)
@@ -110,7 +113,7 @@ pub fn check_other_tabs() {
 fn first_pipe(show: Show) -> Pipe { Pipe { note: show.pipe_notes()[0] } }
 
 fn sign_for(resumed: Round) -> Sign {
-  if resumed.is_sung { :slide(resumed) } else { :welcome }
+  if resumed.is_sung { :slide } else { :welcome }
 }
 
 pub fn go_to(show: Show) {
@@ -203,7 +206,7 @@ pub fn sing() {
 pub fn encore() { perform(:encore, @round.perfected()) }
 
 fn perform(cue: playback.Cue, sung: Round) {
-  @sign = :slide(sung)
+  @sign = :slide
   playback.play(
     cue,
     sounds.performance(sung.show, preferences.octave, sung.errors, sung.corrections),

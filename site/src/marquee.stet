@@ -21,11 +21,11 @@ pub view Marquee() {
       <Banner top="Listen to it churn" bottom="“Aaaaaaaaaaah!”"/>
     } else if game.sign is :blend(pipe) {
       <Blend pipe={pipe}/>
-    } else if game.sign is :slide(sung) {
+    } else if game.sign is :slide {
       <text class="caption" x={width / 2.0} y="-29">
-        {slide_caption(sung, playback.is_sliding)}
+        {slide_caption(game.performed, playback.is_sliding)}
       </text>
-      <g transform="translate(0 9)"><Slide sung={sung} width={width}/></g>
+      <g transform="translate(0 9)"><Slide sung={game.performed} width={width}/></g>
     } else {
       <Banner top="Four barbers hold one enormous chord" bottom="Something in it is sour"/>
     }

@@ -42,7 +42,8 @@ live is_ringing = mood_of(:lead) == :beaming
 fn mood_of(singer: Singer) -> Mood {
   if playback.blown is not none { return :humming }
   if playback.cue is some(:chord) or playback.is_sliding { return :singing }
-  :slide(sung) = game.sign else return :resting
+  if game.sign is not :slide { return :resting }
+  sung = game.performed
   if sung.rings() { :beaming } else if sung.miss(singer) == 0 { :wincing } else { :sheepish }
 }
 
