@@ -84,16 +84,27 @@ class Tab:
         chromium.call("Page.enable", self.session)
         chromium.call("Page.addScriptToEvaluateOnNewDocument", self.session, source=RIG)
 
-    def load(self, address):
+    def call_and_wait_for(self, awaited, method, **params):
         chromium = self.chromium
         chromium.events.clear()
-        chromium.call("Page.navigate", self.session, url=self.site + address)
-        while not any(event["method"] == "Page.loadEventFired" for event in chromium.events):
+        chromium.call(method, self.session, **params)
+        while not any(event["method"] == awaited for event in chromium.events):
             chromium.events.append(chromium.receive())
+
+    def load(self, address):
+        self.call_and_wait_for("Page.loadEventFired", "Page.navigate", url=self.site + address)
 
     def visit(self, address):
         self.load(address)
         self.ready()
+
+    def leave_and_come_back(self):
+        """Chromium freezes the page and its sound meanwhile, and Back wakes both."""
+        self.run("window.wasHere = true")
+        self.call_and_wait_for("Page.loadEventFired", "Page.navigate", url="about:blank")
+        self.call_and_wait_for("Page.frameNavigated", "Runtime.evaluate", expression="history.back()")
+        assert self.run("window.wasHere"), "Chromium loaded the page afresh"
+        self.wait(0.04)
 
     def run(self, code):
         answer = self.chromium.call(

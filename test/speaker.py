@@ -153,6 +153,28 @@ class Speaker(PageTest):
         self.assertGreater(amplitude(samples, 343, 1.2, 2), 4 * amplitude(samples, 196, 1.2, 2))
         self.assertLess(peak(samples, 2.2), SILENCE)
 
+    def test_a_breath_that_was_left_is_silent_after_back_and_free_to_hear_again(self):
+        self.tab.set_pipe("D4", "true")
+        self.tab.click("Blow")
+        self.tab.wait(0.48)
+        self.tab.leave_and_come_back()
+        self.assertEqual(float(self.tab.attribute(".entry .heard", "width")), 400)
+        self.assertEqual(self.tab.attribute(".entry .strand", "aria-label"), "2 pulses")
+        self.assertEqual(self.tab.texts(".breaths"), ["5 breaths left"])
+
+        self.tab.wait(4.48)
+        self.tab.click("Hear again")
+        self.tab.wait(1)
+        self.assertAlmostEqual(float(self.tab.attribute(".entry .heard", "width")), 400 / 4)
+        self.assertEqual(self.tab.texts(".breaths"), ["5 breaths left"])
+        samples = self.tab.recording()
+        self.assertGreater(peak(samples, 0.4, 0.48), 0.1)
+        self.assertLess(peak(samples, 0.48, 5), SILENCE)
+        self.assert_sounds(samples, 293.5, 5, 9)
+        for pulse in [6, 8]:
+            self.assertGreater(amplitude(samples, 294, pulse - 0.03, pulse + 0.03), 0.3)
+        self.assertLess(amplitude(samples, 294, 6.97, 7.03), 0.03)
+
     def test_only_the_latest_sound_plays_once_a_slow_speaker_wakes(self):
         self.tab.setDevice({"wakeMs": 400})
         self.tab.click("Blow")
