@@ -175,6 +175,36 @@ class Speaker(PageTest):
             self.assertGreater(amplitude(samples, 294, pulse - 0.03, pulse + 0.03), 0.3)
         self.assertLess(amplitude(samples, 294, 6.97, 7.03), 0.03)
 
+    def test_leaving_the_page_ends_every_sound_for_good_however_far_it_has_got(self):
+        take = ["Lead is 2 sharp", "Sing it!"]
+        for steps, caption in [
+            (["Hear the chord", 1], "Four barbers hold one enormous chord"),
+            (["How to play", "Listen", 1], "Four barbers hold one enormous chord"),
+            (["Hear the chord", 1, "Blow"], "What you hear at G3, true"),
+            (["Blow", 1, "Mute"], "What you hear at G3, true"),
+            ([{"wakeMs": 400}, "Blow"], "What you hear at G3, true"),
+            ([*take, 1], "Somebody's still off"),
+            ([*take, 8.2], "Somebody's still off"),  # Only its echo is left.
+            ([*take, 3, "Hear it in tune", 3], "Somebody's still off"),
+        ]:
+            with self.subTest(steps=steps):
+                tab = self.open_quartet(1, 1)
+                left_at = 0
+                for step in steps:
+                    if isinstance(step, str):
+                        tab.click(step)
+                    elif isinstance(step, dict):
+                        tab.setDevice(step)
+                    else:
+                        tab.wait(step)
+                        left_at += step
+                tab.leave_and_come_back()
+                self.assertEqual(tab.texts(".caption"), [caption])
+                self.assertEqual(tab.texts(".singing, .humming, .sounding"), [])
+                self.assertEqual(tab.texts("#verdict"), ["Still sour"] * ("Sing it!" in steps))
+                tab.wait(1)
+                self.assertLess(peak(tab.recording(), left_at), SILENCE)
+
     def test_only_the_latest_sound_plays_once_a_slow_speaker_wakes(self):
         self.tab.setDevice({"wakeMs": 400})
         self.tab.click("Blow")
