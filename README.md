@@ -109,6 +109,8 @@ Two gaps apply to all of these rules:
 
 **After a sour take, the perfect chord shows only while Hear it in tune is sounding.** When that ends, the sign and the barbers go back to the player's own take. If another sound cuts it off, that one is shown, and the perfect chord doesn't come back. This is only tested.
 
+**Leaving the page ends its sound for good.** After Back, a breath is still spent, is drawn whole and is free to hear again, and a take shows its verdict. Switching to another tab stops nothing. This is only tested.
+
 **Mute silences every tab, and at any other time a new sound cuts off the last one in its own tab.** This is only tested.
 
 **The choices show in a high-contrast mode, and nothing is told only to a hovering mouse.** This is only tested.

@@ -61,6 +61,15 @@ pub fn stop() {
   @cue = none
 }
 
+// The speaker goes dead when the page is left, so Back finds the drawings finished too.
+task finish_on_leaving {
+  loop {
+    await Window.wait_for(["pagehide"])
+    play_through.stop()
+    @cue = none
+  }
+}
+
 pub fn toggle_mute() {
   @muted.set(not @is_muted)
   Speaker.stop()

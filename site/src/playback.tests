@@ -50,3 +50,15 @@ test "muting in another tab stops this one's sound" {
   other.click("Mute")
   expect tab.attribute("Mute", "aria-pressed") == "true" and Speaker.stop.calls.size == stops + 2
 }
+
+test "switching to another tab doesn't stop a sound" {
+  tab = open_tab("/")
+  tab.click("Hear the chord")
+  stops = Speaker.stop.calls.size
+  tab.hide()
+  wait(1s)
+  tab.show()
+  wait(1s)
+  expect tab.count(css(".barber.singing")) == 4
+  expect Speaker.stop.calls.size == stops
+}

@@ -16,6 +16,18 @@ pub data BrowserSpeaker {}
 var audio: AudioContext? = none
 var volume_of_latest: GainNode? = none
 
+// Every sound goes out through this, including one that's fading out or echoing.
+var plug: GainNode? = none
+
+// A browser may freeze a page that's left, and Back would wake its sound where it had got to. A
+// fade would be frozen too, so this cuts it dead.
+task pull_plug_on_leaving {
+  loop {
+    await Window.wait_for(["pagehide"])
+    if @plug.take() is some(plug) { plug.disconnect() }
+  }
+}
+
 pub BrowserSpeaker is Speaker {
   fn play(self, sound: Sound) -> Speaker.play {
     context = await running_context() else return :silent
@@ -40,6 +52,14 @@ fn fade_out() {
   volume.gain.set_target_at_time(0.0, context.current_time, 0.02)
 }
 
+fn plug_in(context: AudioContext) -> GainNode {
+  if @plug is some(plug) { return plug }
+  fresh = GainNode(context)
+  fresh.connect(context.destination)
+  @plug = fresh
+  fresh
+}
+
 fn start(context: AudioContext, sound: Sound) {
   samples = sound.samples()
   buffer = context.create_buffer(1, samples.size, sample_rate)
@@ -47,7 +67,7 @@ fn start(context: AudioContext, sound: Sound) {
   source = AudioBufferSourceNode(context, buffer: buffer)
   volume = GainNode(context)
   source.connect(volume)
-  volume.connect(context.destination)
+  volume.connect(plug_in(context))
 
   // The echo goes through the same volume, so that it stops when the sound is stopped.
   if sound.has_echo { source.connect(build_hall(context, volume)) }
