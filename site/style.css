@@ -104,3 +104,6 @@ label.switch {
 }
 
 .toast { color: var(--ink) }
+
+/* A toast may stay until it's dismissed, so the page's end can be scrolled clear of it. */
+body:has(.toast) { padding-bottom: 80px }

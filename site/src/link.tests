@@ -1,4 +1,4 @@
-import test_tabs { BrowserTab, css, open_tab, wait }
+import test_tabs { BrowserTab, css, open_blank_tab, open_tab, wait }
 import ./deal { deal }
 import ./helpers { FakeSpeaker, blow, open_quartet }
 import ./shows { Show }
@@ -95,4 +95,13 @@ test "a link's numbers are taken right up to their limits, and no further" {
     tab.visit("/?show={index + 1}&quartet={seed}")
     expect not tab.is_visible(notice) and has_dealt(tab, Show.all[index], seed)
   }
+}
+
+test "on a phone, the notice doesn't cover Sing it!" {
+  tab = open_blank_tab()
+  tab.resize(each(320, 375), 667)
+  tab.visit("/?show=9")
+  tab.scroll_by(css("#stage"), 0.0, 5000.0)
+  wait(1s)
+  expect not tab.bounding_box("Sing it!").overlaps(tab.bounding_box(css(".toast")))
 }
