@@ -64,7 +64,7 @@ Two gaps apply to all of these rules:
 - Proved: putting back a backup's rounds never gives back a breath or changes a take. They're put back whole unless they would.
 - Only tested: making the backup, telling that it's ahead of the other saves, and putting back its pencil marks. test/crash.py kills a real Chromium. It's also only tested that what an older version of the page saved is still there.
 - A crash can lose a move until its backup is on disk, which usually takes well under a second.
-- It can lose the last minute of play if the backup wasn't written or can't be read. That happens if the browser refuses IndexedDB, takes over ten seconds to read it as the page opens, or has a full disk. It also goes for a move whose tab was closed in the same instant, and for a tab that's still running an older version of the page, which makes no backup.
+- It can lose the last minute of play if the backup wasn't written or can't be read. That happens if the browser refuses IndexedDB, takes over ten seconds to read it as the page opens, or has a full disk. It also goes for a move whose page was closed or left in the same instant, and for a tab that's still running an older version of the page, which makes no backup.
 - Mute, Octave up and the switches for help aren't in the backup, so a crash can undo their last minute.
 
 **A link that can't be read always says so.** It's damaged if it gives a show that isn't 1 to 5, or a quartet that isn't a whole number within 64 bits, and that includes an empty value. The page then opens as if there were no link, with a notice that stays until it's dismissed or the page is reloaded. A link may give only a show or only a quartet, and other parameters are ignored.
@@ -126,4 +126,4 @@ The page is all in site/src. The scripts in test/ run the built page in Chromium
 - **The state** is in game, playback, hints and preferences, and backup keeps a copy of what game saves.
 - **The views** start at app. Their sentences and shapes come from words, advice and ribbon.
 
-It uses Stet's look, icons, tabs, dialog, toasts and list_keys. It leaves out extra/data_table, since the notebook is a short list of drawings with nothing to sort or filter. It also leaves out tooltips, since the help has to show on a phone, and shortcuts, since the controls are ordinary buttons, checkboxes and radio groups that already work from the keyboard.
+It uses Stet's look, icons, tabs, dialog, toasts and list_keys. It leaves out extra/data_table, since the notebook is a short list of drawings with nothing to sort or filter. It also leaves out tooltips, since the help has to show on a phone, and shortcuts, since the controls are ordinary buttons, checkboxes and radio groups that already work from the keyboard. The backup is a file and not a slot in `:unsent`, since the page has to know when it has been put back.
