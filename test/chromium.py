@@ -102,7 +102,9 @@ class Tab:
         """Chromium freezes the page and its sound meanwhile, and Back wakes both."""
         self.run("window.wasHere = true")
         self.call_and_wait_for("Page.loadEventFired", "Page.navigate", url="about:blank")
-        self.call_and_wait_for("Page.frameNavigated", "Runtime.evaluate", expression="history.back()")
+        self.call_and_wait_for(
+            "Page.frameNavigated", "Runtime.evaluate", expression="history.back()"
+        )
         assert self.run("window.wasHere"), "Chromium loaded the page afresh"
         self.wait(0.04)
 

@@ -58,8 +58,8 @@ class Crash(PageTest):
     def test_the_page_offers_nothing_until_its_backup_is_read_or_ten_seconds_have_passed(self):
         tab = self.open_quartet(1, 1)
         tab.click("Blow")
-        never_answers = "indexedDB.open = () => new EventTarget()"
-        self.chromium.call("Page.addScriptToEvaluateOnNewDocument", tab.session, source=never_answers)
+        no_answer = "indexedDB.open = () => new EventTarget()"
+        self.chromium.call("Page.addScriptToEvaluateOnNewDocument", tab.session, source=no_answer)
         tab.load("/")
         tab.wait(9)
         self.assertEqual(tab.texts("button, input"), [])
