@@ -115,7 +115,12 @@ Two gaps apply to all of these rules:
 
 **The choices show in a high-contrast mode, and nothing is told only to a hovering mouse.** This is only tested.
 
-Nobody has listened to the sound yet. It has only been measured.
+## Known limits
+
+- After storage has been full, a tab saves nothing until it's reloaded, if another tab saved meanwhile. It does say that it couldn't save.
+- A round that's left in another tab isn't offered until the next move.
+- In a short window, the end of a long report shows only near the bottom of the page.
+- Nobody has listened to the sound yet. It has only been measured.
 
 ## The code
 
