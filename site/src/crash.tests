@@ -1,6 +1,6 @@
 import random
 import test_tabs { BrowserTab, css, open_blank_tab, open_tab, wait }
-import ./helpers { FakeSpeaker, blow, pencil_in, pencilled, sing }
+import ./helpers { FakeSpeaker, blow, go_to, pencil_in, pencilled, sing }
 import ./speaker { Speaker }
 
 with test_tabs, Speaker = FakeSpeaker {}
@@ -118,7 +118,7 @@ test "all that an older page saved is there, even if it did so after this one ha
   expect tab.texts(css("#show-title, .breaths, .entry strong"))
     == ["Hide and Seek", "7 breaths left", "F3, true"]
   expect pencilled(tab) == ["Bass ♭3"]
-  tab.click(css("[role=tab]", showing: "One Bad Apple"))
+  go_to(tab, "One Bad Apple")
   expect tab.texts(css("#verdict")) == ["It rings!"]
   expect tab.name_of(css(".record")) == "Rung in 1 breath"
 }

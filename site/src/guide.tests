@@ -1,5 +1,5 @@
 import test_tabs { css, open_tab, role }
-import ./helpers { FakeSpeaker }
+import ./helpers { FakeSpeaker, loudest }
 import ./speaker { Speaker }
 
 with test_tabs, Speaker = FakeSpeaker {}
@@ -12,8 +12,7 @@ test "the example shows and sounds its singer's pulses, and costs no breath" {
   expect tab.name_of(css(".example .strand")) == "4 pulses"
   expect tab.texts(css(".example strong")) == ["4 sharp"]
   tab.click("Listen")
-  loud = Speaker.play.calls[0].args.sound.tones.filter(tone => tone.level.abs() == 1.0)
-  expect loud.map(tone => tuning.hertz(tone.pitch)) == [294.0, 295.0]
+  expect loudest(Speaker.play.calls[0].args.sound) == [294.0, 295.0]
 
   stops = Speaker.stop.calls.size
   tab.press("escape")

@@ -3,7 +3,7 @@ import ./deal { deal }
 import ./shows { Show }
 import ./speaker { Speaker }
 import ./synth { Sound }
-import ./tuning { Singer, Tuning }
+import ./tuning { Singer, Tuning, hertz }
 
 pub data FakeSpeaker {}
 
@@ -21,6 +21,24 @@ pub fn open_quartet(show: Show, seed: Int, errors: Tuning) -> BrowserTab {
   tab
 }
 
+// Most tests play this one, which is at ?show=1&quartet=1. The Lead is 2 flat, on D4.
+pub fn open_first() -> BrowserTab { open_quartet(:bad_apple, 1, Tuning { lead: -2 }) }
+
+pub fn show_tab(title: Str) -> Text { css("[role=tab]", showing: title) }
+
+pub fn go_to(tab: BrowserTab, title: Str) { tab.click(show_tab(title)) }
+
+// Two chords are the same only if their singers have the same errors.
+pub fn hear_chord(tab: BrowserTab) -> Sound {
+  tab.click("Hear the chord")
+  Speaker.play.calls.last()?.args.sound else panic("nothing sounded")
+}
+
+// The frequencies of the pipe and the one singer whom it meets.
+pub fn loudest(breath: Sound) -> List<F64> {
+  breath.tones.filter(tone => tone.level.abs() == 1.0).map(tone => hertz(tone.pitch))
+}
+
 pub fn set_pipe(tab: BrowserTab, note: Str, bend: Str) {
   tab.click(css("label:has([name=note])", showing: note))
   tab.click(css("label:has([name=bend])", showing: bend))
@@ -31,6 +49,10 @@ pub fn blow(tab: BrowserTab, note: Str, bend: Str = "true") {
   set_pipe(tab, note, bend)
   tab.click("Blow")
   wait(4100ms)
+}
+
+pub fn number(tab: BrowserTab, selector: Str, attribute: Str) -> F64 {
+  tab.attribute(css(selector), attribute)?.to_float() else panic("{selector} has no {attribute}")
 }
 
 // Reads a ribbon back from the page, as its loudness at each point of a breath.

@@ -1,5 +1,5 @@
 import test_tabs { BrowserTab, css, open_tab, wait }
-import ./helpers { FakeSpeaker, blow, open_quartet, set_pipe }
+import ./helpers { FakeSpeaker, blow, open_first, open_quartet, set_pipe }
 import ./shows { Show }
 import ./speaker { Speaker }
 import ./tuning { Tuning }
@@ -21,7 +21,7 @@ test "each briefing says how many singers its deal has off" {
 }
 
 test "the first show talks the player through finding the culprit" {
-  tab = open_quartet(:bad_apple, 1, Tuning { lead: -2 })
+  tab = open_first()
   expect tip_shown(tab).starts_with("Pick a singer's note and blow.")
   blow(tab, "G3", "1 sharp")
   expect tip_shown(tab).starts_with("A bent pipe throbs even against a singer who's in tune.")
@@ -55,7 +55,7 @@ test "a mark is crossed off only when asked for, and once its breath has been he
 }
 
 test "a double click on Blow doesn't give the breath's answer before it's heard" {
-  tab = open_quartet(:bad_apple, 1, Tuning { lead: -2 })
+  tab = open_first()
   tab.double_click("Blow")
   wait(3s)
   expect tip_shown(tab).starts_with("Pick a singer's note and blow.")
@@ -64,7 +64,7 @@ test "a double click on Blow doesn't give the breath's answer before it's heard"
 }
 
 test "no help draws on a breath until it has ended, however often it's begun again" {
-  tab = open_quartet(:bad_apple, 1, Tuning { lead: -2 })
+  tab = open_first()
   tab.click("Cross off what's ruled out")
   tab.click("Blow")
   for _ in 0..each(0..3) {
@@ -95,7 +95,7 @@ test "following the hints settles the last show" {
 }
 
 test "a player who has wasted their breaths is told to guess" {
-  tab = open_quartet(:bad_apple, 1, Tuning { lead: -2 })
+  tab = open_first()
   for note in ["G3", "B3"] {
     for bend in ["1 flat", "true", "1 sharp"] { blow(tab, note, bend) }
   }

@@ -1,9 +1,10 @@
-import test_tabs { BrowserTab, css, open_blank_tab, open_tab, wait }
+import test_tabs { css, open_blank_tab, open_tab, wait }
 import ./deal { deal }
-import ./helpers { FakeSpeaker, blow, open_quartet }
+import ./helpers { FakeSpeaker, blow, go_to, hear_chord, open_first, open_quartet }
 import ./shows { Show }
 import ./sounds
 import ./speaker { Speaker }
+import ./synth { Sound }
 import ./tuning { Tuning }
 
 with test_tabs, Speaker = FakeSpeaker {}
@@ -11,7 +12,7 @@ with test_tabs, Speaker = FakeSpeaker {}
 const notice = "That link is damaged, so this may not be the quartet that you were sent."
 
 test "a damaged link opens the round that was played last, and says so until a reload" {
-  tab = open_quartet(:bad_apple, 1, Tuning { lead: -2 })
+  tab = open_first()
   blow(tab, "D4")
   tab.visit(
     each(
@@ -34,7 +35,7 @@ test "a damaged link opens the round that was played last, and says so until a r
 test "the notice stays through play, until it's dismissed" {
   tab = open_tab("/?show=")
   tab.click("Blow")
-  tab.click(css("[role=tab]", showing: "Hide and Seek"))
+  go_to(tab, "Hide and Seek")
   expect tab.is_visible(notice)
   tab.click("Dismiss")
   wait(1s)
@@ -53,11 +54,7 @@ test "a link may have extra parameters, only a show or only a quartet" {
   expect tab.texts(css(".entry strong")) == ["F3, true"] and not tab.is_visible(notice)
 }
 
-// Two chords are the same only if their singers have the same errors.
-fn has_dealt(tab: BrowserTab, show: Show, seed: Int) -> Bool {
-  tab.click("Hear the chord")
-  Speaker.play.calls.last()?.args.sound == sounds.chord(show, :usual, deal(show, seed))
-}
+fn chord_of(show: Show, seed: Int) -> Sound { sounds.chord(show, :usual, deal(show, seed)) }
 
 test "whatever gets into a link's numbers, the page says so, and takes nothing from the link" {
   set_time_limit(120s)
@@ -71,7 +68,7 @@ test "whatever gets into a link's numbers, the page says so, and takes nothing f
     "quartet=17{stray}",
   ] {
     tab.visit("/?{query}")
-    expect tab.is_visible(notice) and has_dealt(tab, :double_trouble, 2)
+    expect tab.is_visible(notice) and hear_chord(tab) == chord_of(:double_trouble, 2)
   }
 }
 
@@ -88,12 +85,12 @@ test "a link's numbers are taken right up to their limits, and no further" {
     "quartet=-9223372036854775809",
   ] {
     tab.visit("/?{query}")
-    expect tab.is_visible(notice) and has_dealt(tab, :double_trouble, 2)
+    expect tab.is_visible(notice) and hear_chord(tab) == chord_of(:double_trouble, 2)
   }
 
   for index, seed in [0, -7, 1_000_000, Int.max_value(), Int.min_value()] {
     tab.visit("/?show={index + 1}&quartet={seed}")
-    expect not tab.is_visible(notice) and has_dealt(tab, Show.all[index], seed)
+    expect not tab.is_visible(notice) and hear_chord(tab) == chord_of(Show.all[index], seed)
   }
 }
 

@@ -1,5 +1,7 @@
 import test_tabs { BrowserTab, css, wait }
-import ./helpers { FakeSpeaker, blow, drawn_levels, open_quartet, set_pipe, sing }
+import ./helpers {
+  FakeSpeaker, blow, drawn_levels, number, open_first, open_quartet, set_pipe, sing,
+}
 import ./listening
 import ./speaker { Speaker }
 import ./tuning { Tuning }
@@ -18,7 +20,7 @@ fn beads(tab: BrowserTab, strand: Int) -> Int {
 }
 
 test "a flat lead throbs faster against a sharp pipe, and the others hold steady" {
-  tab = open_quartet(:bad_apple, 1, Tuning { lead: -2 })
+  tab = open_first()
   blow(tab, "G3")
   expect beads(tab, 1) == 0 and tab.name_of(css(".entry .strand")) == "A steady tone"
   blow(tab, "D4")
@@ -88,7 +90,7 @@ test "every count from 0 to 16 is drawn, numbered and sounded" {
 }
 
 test "an entry replays its own breath, however the pipe is set, and even after the take" {
-  tab = open_quartet(:bad_apple, 1, Tuning { lead: -2 })
+  tab = open_first()
   blow(tab, "D4", "1 sharp")
   set_pipe(tab, "G3", "1 flat")
   tab.click("Lead is 2 flat")
@@ -100,7 +102,7 @@ test "an entry replays its own breath, however the pipe is set, and even after t
 }
 
 test "the counting is left to the player until they ask" {
-  tab = open_quartet(:bad_apple, 1, Tuning { lead: -2 })
+  tab = open_first()
   blow(tab, "D4", "1 flat")
   blow(tab, "D4")
   expect tab.count(css(".entry text")) == 0 and tab.count(css(".meaning")) == 0
@@ -113,20 +115,16 @@ test "the counting is left to the player until they ask" {
 }
 
 test "a strand is drawn as it's heard, and is finished if another breath cuts it off" {
-  tab = open_quartet(:bad_apple, 1, Tuning { lead: -2 })
+  tab = open_first()
   tab.click("Blow")
   wait(1s)
-  expect 94.0 < heard_width(tab, ".entry") <= 100.0
+  expect 94.0 < number(tab, ".entry .heard", "width") <= 100.0
   set_pipe(tab, "D4", "true")
   tab.click("Blow")
-  expect heard_width(tab, ".entry:first-child") == 0.0
-  expect heard_width(tab, ".entry:last-child") == 400.0
+  expect number(tab, ".entry:first-child .heard", "width") == 0.0
+  expect number(tab, ".entry:last-child .heard", "width") == 400.0
   tab.click("Replay G3, true")
-  expect heard_width(tab, ".entry:last-child") == 0.0
+  expect number(tab, ".entry:last-child .heard", "width") == 0.0
   expect Speaker.play.calls[2].args.sound == Speaker.play.calls[0].args.sound
   expect tab.texts(css(".breaths")) == ["4 breaths left"]
-}
-
-fn heard_width(tab: BrowserTab, entry: Str) -> F64 {
-  tab.attribute(css("{entry} .heard"), "width")?.to_float() else panic("no width")
 }

@@ -1,24 +1,17 @@
 import test_tabs { BrowserTab, css, open_blank_tab, open_tab, wait }
-import ./helpers { FakeSpeaker, blow, open_quartet, pencil_in, sing }
+import ./helpers { FakeSpeaker, blow, loudest, open_first, pencil_in, sing }
 import ./shows { Show }
 import ./speaker { Speaker }
 import ./synth { Sound }
-import ./tuning { Tuning, hertz }
+import ./tuning { hertz }
 
 with test_tabs, Speaker = FakeSpeaker {}
 
 const octave_up = "Octave up"
 
-fn open_first() -> BrowserTab { open_quartet(:bad_apple, 1, Tuning { lead: -2 }) }
-
 fn notes(tab: BrowserTab) -> List<Text> { tab.texts(css(".note strong")) }
 
 fn frequencies(tab: BrowserTab) -> List<Text> { tab.texts(css(".mouthpiece small")) }
-
-// The pipe, and the one singer whom it meets.
-fn loudest(breath: Sound) -> List<F64> {
-  breath.tones.filter(tone => tone.level.abs() == 1.0).map(tone => hertz(tone.pitch))
-}
 
 // The note that each singer ends on, which is the first of his eight harmonics.
 fn voices(sound: Sound) -> List<F64> { [0, 8, 16, 24].map(at => hertz(sound.tones[at].pitch)) }

@@ -1,7 +1,6 @@
 import test_tabs { BrowserTab, css, open_blank_tab, open_tab, role }
-import ./helpers { FakeSpeaker, blow, open_quartet, pencil_in, pencilled, sing }
+import ./helpers { FakeSpeaker, blow, go_to, open_first, pencil_in, pencilled, sing }
 import ./speaker { Speaker }
-import ./tuning { Tuning }
 import ./words
 
 with test_tabs, Speaker = FakeSpeaker {}
@@ -29,7 +28,7 @@ test "each of the 44 marks can be pencilled in and rubbed out, and none is chose
 }
 
 test "pencilling and choosing leave each other alone, even on one mark" {
-  tab = open_quartet(:bad_apple, 1, Tuning { lead: -2 })
+  tab = open_first()
   tab.click("Lead is 2 flat")
   pencil_in(tab, ["Lead 2 flat", "Lead 2 sharp"])
   expect tab.is_checked("Lead is 2 flat")
@@ -41,7 +40,7 @@ test "pencilling and choosing leave each other alone, even on one mark" {
 }
 
 test "pencil marks aren't sung, and stay as they are after the take" {
-  tab = open_quartet(:bad_apple, 1, Tuning { lead: -2 })
+  tab = open_first()
   pencil_in(tab, ["Lead 2 sharp", "Tenor 4 flat"])
   expect tab.is_disabled("Sing it!")
   tab.click("Lead is 2 flat")
@@ -57,11 +56,11 @@ test "pencil marks aren't sung, and stay as they are after the take" {
 }
 
 test "pencil marks stay with their own quartet, and a new one starts with the pencil down" {
-  tab = open_quartet(:bad_apple, 1, Tuning { lead: -2 })
+  tab = open_first()
   pencil_in(tab, ["Lead in tune"])
   tab.visit("/?show=2&quartet=1")
   expect pencilled(tab).is_empty()
-  tab.click(css("[role=tab]", showing: "One Bad Apple"))
+  go_to(tab, "One Bad Apple")
   tab.click("Bass is 1 flat")
   tab.click("Use the pencil")
   sing(tab)
@@ -97,7 +96,7 @@ test "a reload goes to the quartet that was last pencilled in" {
 }
 
 test "an older version of the page can't drop the pencil marks by saving its evening" {
-  tab = open_quartet(:bad_apple, 1, Tuning { lead: -2 })
+  tab = open_first()
   pencil_in(tab, ["Lead 2 sharp"])
   tab.store(:local, "evening", `{"rounds":{"bad_apple":{"seed":1,"blown":[{"note":6}]}}}`)
   tab.reload()
@@ -105,7 +104,7 @@ test "an older version of the page can't drop the pencil marks by saving its eve
 }
 
 test "the player is told when pencil marks can't be saved, and can go on using them" {
-  tab = open_quartet(:bad_apple, 1, Tuning { lead: -2 })
+  tab = open_first()
   tab.set_storage_full(true)
   pencil_in(tab, ["Lead 2 sharp", "Lead 2 flat"])
   expect tab.count(role(:alert)) == 1 and tab.has_text(role(:alert), "save")
@@ -114,7 +113,7 @@ test "the player is told when pencil marks can't be saved, and can go on using t
 }
 
 test "the keyboard goes along a ruler by the arrows, and to the next by Tab" {
-  tab = open_quartet(:bad_apple, 1, Tuning { lead: -2 })
+  tab = open_first()
   tab.press_in("Use the pencil", "space")
   for key in ["tab", "tab", "left", "space", "left", "space", "tab", "end", "space", "right"] {
     tab.press(key)
@@ -146,7 +145,7 @@ fn descriptions(tab: BrowserTab, names: [Text]) -> List<Text> {
 }
 
 test "a screen reader can tell pencilled from chosen, crossed off and true" {
-  tab = open_quartet(:bad_apple, 1, Tuning { lead: -2 })
+  tab = open_first()
   blow(tab, "D4")
   tab.click("Cross off what's ruled out")
   tab.click("Lead is 2 sharp")

@@ -1,7 +1,6 @@
 import test_tabs { css, open_tab, wait }
-import ./helpers { FakeSpeaker, blow, open_quartet, set_pipe }
+import ./helpers { FakeSpeaker, blow, loudest, open_first, set_pipe }
 import ./speaker { Speaker }
-import ./tuning { Tuning }
 
 with test_tabs, Speaker = FakeSpeaker {}
 
@@ -13,11 +12,10 @@ test "each note names the singers and the overtones that it meets" {
 }
 
 test "the pipe sounds the frequency that it shows" {
-  tab = open_quartet(:bad_apple, 1, Tuning { lead: -2 })
+  tab = open_first()
   blow(tab, "D4", "1 sharp")
   expect tab.texts(css(".mouthpiece small")) == ["293.75 Hz", "294.00 Hz", "294.25 Hz"]
-  loud = Speaker.play.calls[0].args.sound.tones.filter(tone => tone.level.abs() == 1.0)
-  expect loud.map(tone => tuning.hertz(tone.pitch)) == [294.25, 293.5]
+  expect loudest(Speaker.play.calls[0].args.sound) == [294.25, 293.5]
 }
 
 test "a double click spends one breath" {

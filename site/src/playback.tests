@@ -1,6 +1,6 @@
 import test_tabs { css, open_tab, wait }
-import ./helpers { FakeSpeaker, open_quartet }
-import ./tuning { Tuning, hertz }
+import ./helpers { FakeSpeaker, open_first }
+import ./tuning { hertz }
 
 with test_tabs, Speaker = FakeSpeaker {}
 
@@ -15,7 +15,7 @@ test "the barbers sing for as long as the chord sounds" {
 }
 
 test "the chord has the singers' errors in it, whatever has been marked" {
-  tab = open_quartet(:bad_apple, 1, Tuning { lead: -2 })
+  tab = open_first()
   tab.click("Lead is 2 flat")
   tab.click("Hear the chord")
   pitches = Speaker.play.calls[0].args.sound.tones.map(tone => hertz(tone.pitch))

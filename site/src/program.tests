@@ -1,12 +1,10 @@
-import test_tabs { BrowserTab, css, open_blank_tab, open_tab, role, wait }
-import ./helpers { FakeSpeaker, blow, open_quartet, sing }
+import test_tabs { css, open_blank_tab, open_tab, role, wait }
+import ./helpers { FakeSpeaker, blow, go_to, hear_chord, open_first, open_quartet, show_tab, sing }
 import ./speaker { Speaker }
 import ./synth { Sound }
 import ./tuning { Tuning }
 
 with test_tabs, Speaker = FakeSpeaker {}
-
-fn go_to(tab: BrowserTab, title: Str) { tab.click(css("[role=tab]", showing: title)) }
 
 test "a round is still there after a reload, or a look at another show" {
   tab = open_quartet(:double_trouble, 2, Tuning { lead: 3, tenor: -2 })
@@ -24,7 +22,7 @@ test "a round is still there after a reload, or a look at another show" {
 }
 
 test "a friend's link doesn't wipe out the round that's under way" {
-  tab = open_quartet(:bad_apple, 1, Tuning { lead: -2 })
+  tab = open_first()
   blow(tab, "D4")
   tab.click("Lead is 2 flat")
   tab.visit("/?show=1&quartet=55")
@@ -34,7 +32,7 @@ test "a friend's link doesn't wipe out the round that's under way" {
 }
 
 test "a link to a quartet that's been sung gives no second take, even after a new quartet" {
-  tab = open_quartet(:bad_apple, 1, Tuning { lead: -2 })
+  tab = open_first()
   tab.click("Lead is 2 sharp")
   sing(tab)
   tab.click("New quartet")
@@ -44,7 +42,7 @@ test "a link to a quartet that's been sung gives no second take, even after a ne
 
 test "each round that a link has interrupted can be resumed, until it's sung" {
   resume = "Resume an unfinished quartet"
-  tab = open_quartet(:bad_apple, 1, Tuning { lead: -2 })
+  tab = open_first()
   blow(tab, "D4")
   expect not tab.is_visible(resume)
   for (seed, mark) in [(55, "Bass is 1 flat"), (60, "Tenor is 4 sharp")] {
@@ -80,12 +78,6 @@ test "an evening that was saved with only its latest quartets is still read" {
   tab.visit("/")
   expect tab.name_of(css(".entry .strand")) == "4 pulses" and tab.is_checked("Lead is 3 sharp")
   expect tab.texts(css(".record")) == ["3"]
-}
-
-// Two chords are the same only if their singers have the same errors.
-fn hear_chord(tab: BrowserTab) -> Sound {
-  tab.click("Hear the chord")
-  Speaker.play.calls.last()?.args.sound else panic("nothing sounded")
 }
 
 test "a quartet that the page has dealt keeps its errors, and New quartet deals another" {
@@ -154,7 +146,7 @@ test "leaving in the middle of a breath stops it" {
 }
 
 test "a show that has rung keeps its record through a new quartet" {
-  tab = open_quartet(:bad_apple, 1, Tuning { lead: -2 })
+  tab = open_first()
   blow(tab, "D4")
   blow(tab, "D4", "1 flat")
   tab.click("Lead is 2 flat")
@@ -168,18 +160,18 @@ test "a show that has rung keeps its record through a new quartet" {
 }
 
 test "the keyboard can find out what the number beside a show's bell means" {
-  tab = open_quartet(:bad_apple, 1, Tuning { lead: -2 })
+  tab = open_first()
   blow(tab, "D4")
   tab.click("Lead is 2 flat")
   sing(tab)
   tab.press_in("New quartet", "enter")
   expect tab.is_visible("Your best: 1 breath")
-  tab.press_in(css("[role=tab]", showing: "One Bad Apple"), "right")
+  tab.press_in(show_tab("One Bad Apple"), "right")
   expect tab.count(css(".best")) == 0
 }
 
 test "no screen keeps any words for a mouse to hover over" {
-  tab = open_quartet(:bad_apple, 1, Tuning { lead: -2 })
+  tab = open_first()
   tab.set_frame_rate(4)
   always(
     () => tab.count(css("body [title], svg title")) == 0,
@@ -227,7 +219,7 @@ test "a garbled link, garbled storage or full storage doesn't stop the game" {
 }
 
 test "the player is told when their round can't be saved, and can still finish it" {
-  tab = open_quartet(:bad_apple, 1, Tuning { lead: -2 })
+  tab = open_first()
   expect tab.count(role(:alert)) == 0
   tab.set_storage_full(true)
   blow(tab, "D4")

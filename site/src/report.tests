@@ -1,5 +1,5 @@
 import test_tabs { BrowserTab, css, open_tab, wait }
-import ./helpers { FakeSpeaker, blow, open_quartet, pencil_in, pencilled, sing }
+import ./helpers { FakeSpeaker, blow, open_first, open_quartet, pencil_in, pencilled, show_tab }
 import ./speaker { Speaker }
 import ./tuning { Tuning }
 
@@ -15,7 +15,7 @@ fn checked(tab: BrowserTab) -> List<Text> {
 }
 
 test "the check follows the Lead from a missing mark to one that's ruled out, and costs nothing" {
-  tab = open_quartet(:bad_apple, 1, Tuning { lead: -2 })
+  tab = open_first()
   blow(tab, "D4")
   pencil_in(tab, ["Lead 2 flat"])
   expect checked(tab) == ["At least one possible mark for the Lead isn't pencilled in."]
@@ -58,7 +58,7 @@ test "a reason may need no breath, and the earliest is named where several would
 }
 
 test "there's no check with nothing pencilled, during a breath's first hearing or after the take" {
-  tab = open_quartet(:bad_apple, 1, Tuning { lead: -2 })
+  tab = open_first()
   expect tab.is_disabled(button)
   pencil_in(tab, ["Bass 1 flat"])
   expect tab.is_enabled(button)
@@ -79,7 +79,7 @@ test "there's no check with nothing pencilled, during a breath's first hearing o
 }
 
 test "the report stays through whatever doesn't bear on it" {
-  tab = open_quartet(:bad_apple, 1, Tuning { lead: -2 })
+  tab = open_first()
   blow(tab, "D4")
   pencil_in(tab, ["Lead 2 flat", "Lead 2 sharp"])
   tab.click(button)
@@ -93,7 +93,7 @@ type Move = pencil_and_rub_out | breathe | take_the_take
 
 test "the report goes for good at a pencil mark, a breath or the take, in this tab or another" {
   set_time_limit(120s)
-  tab = open_quartet(:bad_apple, 1, Tuning { lead: -2 })
+  tab = open_first()
   mover = if each(false, true) { open_tab("/") } else { tab }
   mover.set_frame_rate(4)
   tab.click("Lead is 2 flat")
@@ -113,11 +113,7 @@ test "the report goes for good at a pencil mark, a breath or the take, in this t
 test "the report goes with its quartet, even if the next has the same pencil marks" {
   (address, away, back) = each(
     ("/?show=1&quartet=55", "Resume an unfinished quartet", "Resume an unfinished quartet"),
-    (
-      "/?show=2&quartet=1",
-      css("[role=tab]", showing: "Double Trouble"),
-      css("[role=tab]", showing: "One Bad Apple"),
-    ),
+    ("/?show=2&quartet=1", show_tab("Double Trouble"), show_tab("One Bad Apple")),
   )
 
   tab = open_tab(address)

@@ -1,5 +1,7 @@
 import test_tabs { BrowserTab, css, wait }
-import ./helpers { FakeSpeaker, blow, drawn_levels, open_quartet, set_pipe, sing }
+import ./helpers {
+  FakeSpeaker, blow, drawn_levels, number, open_first, open_quartet, set_pipe, sing,
+}
 import ./listening
 import ./speaker { Speaker }
 import ./tuning { Singer, Tuning }
@@ -21,7 +23,7 @@ test "the sign draws the blend that went to the speaker" {
 }
 
 test "the sign keeps pace with a breath, and with the slide" {
-  tab = open_quartet(:bad_apple, 1, Tuning { lead: -2 })
+  tab = open_first()
   tab.click("Blow")
   wait(3s)
 
@@ -53,12 +55,12 @@ test "clicking a barber sets the pipe to each of his notes in turn" {
 }
 
 test "a singer's mouth opens on each pulse, and closes between them" {
-  tab = open_quartet(:bad_apple, 1, Tuning { lead: -2 })
+  tab = open_first()
   set_pipe(tab, "D4", "true")
   tab.click("Blow")
   for is_open in [true, false, true] {
     wait(1s)
-    gape = tab.attribute(css(".lead .mouth"), "ry")?.to_float() else panic("no mouth")
+    gape = number(tab, ".lead .mouth", "ry")
     expect if is_open { gape > 12.0 } else { gape < 3.0 }
   }
 }
@@ -79,10 +81,6 @@ test "singers who share a note move as one, with the blend, and the others keep 
     expect bass == baritone == tenor and lead == 3.1
     expect ((bass - 2.0) / 11.0).is_near(heard, 0.03)
   }
-}
-
-fn number(tab: BrowserTab, selector: Str, attribute: Str) -> F64 {
-  tab.attribute(css(selector), attribute)?.to_float() else panic("{selector} has no {attribute}")
 }
 
 test "the graph and the faces show who's still off, and then the chord locking" {
@@ -111,7 +109,7 @@ fn shows_the_lead_four_flat(tab: BrowserTab) -> Bool {
 }
 
 test "after Hear it in tune, the stage goes back to the player's own take" {
-  tab = open_quartet(:bad_apple, 1, Tuning { lead: -2 })
+  tab = open_first()
   tab.click("Lead is 2 sharp")
   sing(tab)
   expect shows_the_lead_four_flat(tab)
@@ -132,7 +130,7 @@ test "after Hear it in tune, the stage goes back to the player's own take" {
 test "however sounds follow a take or cut each other off, the stage ends up agreeing with it" {
   set_time_limit(120s)
   rings = each(false, true)
-  tab = open_quartet(:bad_apple, 1, Tuning { lead: -2 })
+  tab = open_first()
   tab.set_frame_rate(2)
   blow(tab, "D4")
   tab.click(if rings { "Lead is 2 flat" } else { "Lead is 2 sharp" })

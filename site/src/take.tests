@@ -1,12 +1,11 @@
 import test_tabs { BrowserTab, css, open_tab, wait }
-import ./helpers { FakeSpeaker, blow, open_quartet }
+import ./helpers { FakeSpeaker, blow, open_first, show_tab }
 import ./speaker { Speaker }
-import ./tuning { Tuning }
 
 with test_tabs, Speaker = FakeSpeaker {}
 
 fn begin_a_sour_take() -> BrowserTab {
-  tab = open_quartet(:bad_apple, 1, Tuning { lead: -2 })
+  tab = open_first()
   blow(tab, "D4")
   tab.click("Lead is 2 sharp")
   tab.click("Sing it!")
@@ -22,7 +21,7 @@ fn leave_a_round_unfinished() {
 test "a second tap doesn't cut off the take, then or later" {
   tab = begin_a_sour_take()
   stops = Speaker.stop.calls.size
-  second_show = css("[role=tab]", showing: "Double Trouble")
+  second_show = show_tab("Double Trouble")
   for control in ["Hear again", "Replay D4, true", "Hear the chord", second_show] {
     wait(500ms)
     if tab.is_enabled(control) { tab.click(control) }
@@ -71,7 +70,7 @@ test "no control but mute touches the take, or its quartet, before the verdict" 
 test "what can't be pressed during the take says so, and mute and Octave up still work" {
   leave_a_round_unfinished()
   tab = begin_a_sour_take()
-  second_show = css("[role=tab]", showing: "Double Trouble")
+  second_show = show_tab("Double Trouble")
   for control in ["Hear again", "Replay D4, true", "Hear the chord", css(".resume"), second_show] {
     expect tab.is_disabled(control)
   }

@@ -1,7 +1,7 @@
 import json
 import random
 import test_tabs { BrowserTab, css, open_tab }
-import ./helpers { FakeSpeaker, blow, open_quartet, pencil_in, pencilled, set_pipe, sing }
+import ./helpers { FakeSpeaker, blow, go_to, open_first, pencil_in, pencilled, set_pipe, sing }
 import ./pencil { Candidate, PencilMarks }
 import ./saved { Evening, Moves }
 import ./shows { Show }
@@ -12,8 +12,11 @@ import ./pulses
 
 with test_tabs, Speaker = FakeSpeaker {}
 
-fn open_twice() -> (BrowserTab, BrowserTab) {
-  (open_quartet(:bad_apple, 1, Tuning { lead: -2 }), open_tab("/"))
+fn open_twice() -> (BrowserTab, BrowserTab) { (open_first(), open_tab("/")) }
+
+fn look_away(tab: BrowserTab) {
+  go_to(tab, "Hide and Seek")
+  go_to(tab, "One Bad Apple")
 }
 
 test "a second tab doesn't give a second take" {
@@ -67,7 +70,7 @@ fn save_unheard(tab: BrowserTab, moves: Moves, show: Show = :bad_apple) {
 }
 
 test "a tab that slept through the take can't undo it, whatever it does first" {
-  tab = open_quartet(:bad_apple, 1, Tuning { lead: -2 })
+  tab = open_first()
   tab.click("Lead is 2 flat")
   save_unheard(tab, Moves { seed: 1, corrections: Tuning { lead: -2 }, is_sung: true })
   tab.click(each("Sing it!", "Blow", "Bass is 1 flat"))
@@ -76,8 +79,8 @@ test "a tab that slept through the take can't undo it, whatever it does first" {
 }
 
 test "a tab that slept through another show's round can't undo it by turning to that show" {
-  tab = open_quartet(:bad_apple, 1, Tuning { lead: -2 })
-  tab.click(css("[role=tab]", showing: "Hide and Seek"))
+  tab = open_first()
+  go_to(tab, "Hide and Seek")
   moves = Moves {
     seed: 1,
     blown: [pulses.Pipe { note: 6 }],
@@ -86,7 +89,7 @@ test "a tab that slept through another show's round can't undo it by turning to 
   }
 
   save_unheard(tab, moves)
-  tab.click(css("[role=tab]", showing: "One Bad Apple"))
+  go_to(tab, "One Bad Apple")
   tab.reload()
   expect tab.count(css(".entry")) == 1 and tab.is_checked("Lead is 2 sharp")
   expect tab.is_disabled("Lead is 2 flat") == moves.is_sung
@@ -109,7 +112,7 @@ test "a tab that slept through another round's marks finds them when it takes th
 }
 
 test "a tab that slept through other marks sings the ones that it shows" {
-  tab = open_quartet(:bad_apple, 1, Tuning { lead: -2 })
+  tab = open_first()
   tab.click("Lead is 2 flat")
   save_unheard(tab, Moves { seed: 1, corrections: Tuning { bass: 3 } })
   sing(tab)
@@ -126,7 +129,7 @@ fn pencil_unheard(tab: BrowserTab, mark: Candidate, is_pencilled: Bool) {
 }
 
 test "a tab that slept doesn't undo another's pencilling or rubbing out, whatever it does first" {
-  tab = open_quartet(:bad_apple, 1, Tuning { lead: -2 })
+  tab = open_first()
   tab.click("Lead is 2 flat")
   pencil_in(tab, ["Bass 1 flat", "Lead 2 sharp"])
   pencil_unheard(tab, Candidate { singer: :bass, error: -1 }, false)
@@ -134,9 +137,7 @@ test "a tab that slept doesn't undo another's pencilling or rubbing out, whateve
   match each("pencil", "look away", "Sing it!", "Blow", "Bass is 1 flat") {
     // The other tab has already made both of these changes, and neither is toggled back.
     "pencil" => pencil_in(tab, [each("Tenor 5 sharp", "Bass 1 flat")])
-    "look away" => for title in ["Hide and Seek", "One Bad Apple"] {
-      tab.click(css("[role=tab]", showing: title))
-    }
+    "look away" => look_away(tab)
     button => tab.click(button)
   }
 
@@ -146,7 +147,7 @@ test "a tab that slept doesn't undo another's pencilling or rubbing out, whateve
 }
 
 test "a tab that slept through the take can't change the pencil marks" {
-  tab = open_quartet(:bad_apple, 1, Tuning { lead: -2 })
+  tab = open_first()
   pencil_in(tab, ["Lead 2 sharp"])
   tab.click("Use the pencil")
   save_unheard(tab, Moves { seed: 1, corrections: Tuning { lead: -2 }, is_sung: true })
@@ -157,7 +158,7 @@ test "a tab that slept through the take can't change the pencil marks" {
 }
 
 test "a tab that slept checks the working as it now stands" {
-  tab = open_quartet(:bad_apple, 1, Tuning { lead: -2 })
+  tab = open_first()
   pencil_in(tab, ["Lead 2 sharp"])
   save_unheard(tab, Moves { seed: 1, blown: [pulses.Pipe { note: 6 }] })
   pencil_unheard(tab, Candidate { singer: :lead, error: -2 }, true)
@@ -234,9 +235,7 @@ test "through a jumble of moves and reloads, two tabs play one round" {
         is_sung = true
       }
       :reload => tab.reload()
-      :look_away => for title in ["Hide and Seek", "One Bad Apple"] {
-        tab.click(css("[role=tab]", showing: title))
-      }
+      :look_away => look_away(tab)
     }
 
     counts = blown.reversed().map(((note, bend)) => ((if note == 2 { -2 } else { 0 }) - bend).abs())

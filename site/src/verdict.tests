@@ -1,6 +1,6 @@
 import test_tabs { BrowserTab, css, open_blank_tab, open_tab, wait }
 import ./deal { deal }
-import ./helpers { FakeSpeaker, blow, open_quartet, sing }
+import ./helpers { FakeSpeaker, blow, open_first, open_quartet, sing }
 import ./speaker { Speaker }
 import ./tuning { Tuning }
 
@@ -28,7 +28,7 @@ test "the right marks make the chord ring, once the singers have slid into place
 }
 
 test "a show's bell doesn't give the verdict away while the singers are sliding" {
-  tab = open_quartet(:bad_apple, 1, Tuning { lead: -2 })
+  tab = open_first()
   blow(tab, "D4")
   tab.click("Lead is 2 flat")
   tab.click("Sing it!")
@@ -89,7 +89,7 @@ test "a wrong answer is sung as given, explained, and can then be heard in tune"
 
 test "a round can be won muted, or with a speaker that never answers" {
   is_muted = each(false, true)
-  tab = open_quartet(:bad_apple, 1, Tuning { lead: -2 })
+  tab = open_first()
   if is_muted { tab.click("Mute") } else { Speaker.play.answer_next(:timed_out) }
   blow(tab, "D4")
   expect tab.name_of(css(".entry .strand")) == "2 pulses"
@@ -100,7 +100,7 @@ test "a round can be won muted, or with a speaker that never answers" {
 }
 
 test "the next show starts afresh, even while the last chord is ringing" {
-  tab = open_quartet(:bad_apple, 1, Tuning { lead: -2 })
+  tab = open_first()
   blow(tab, "G3", "1 sharp")
   tab.click("Lead is 2 flat")
   sing(tab)
@@ -154,7 +154,7 @@ test "a sour take names the breath that its marks contradict, from the verdict o
 }
 
 test "sour marks that fit every breath are shown the setting that would have told" {
-  tab = open_quartet(:bad_apple, 1, Tuning { lead: -2 })
+  tab = open_first()
   blow(tab, "D4")
   tab.click("Lead is 2 sharp")
   sing(tab)
@@ -165,7 +165,7 @@ test "sour marks that fit every breath are shown the setting that would have tol
 }
 
 test "sour marks with the wrong number of singers off are told both numbers" {
-  tab = open_quartet(:bad_apple, 1, Tuning { lead: -2 })
+  tab = open_first()
   blow(tab, "D4")
   tab.click("Bass is 1 sharp")
   tab.click("Lead is 2 flat")
