@@ -53,6 +53,17 @@ test "another tab's quartet leaves this one's round alone" {
   expect one.texts(css(".breaths")) == ["6 breaths left"] and one.is_enabled("Lead is 2 flat")
 }
 
+test "two tabs that play different shows keep each other's rounds" {
+  (one, other) = (open_tab("/?show=1"), open_tab("/?show=5"))
+  one.click("Blow")
+  other.click("Blow")
+  expect one.texts(css("#show-title")) == ["One Bad Apple"]
+  go_to(one, "The Last Chord")
+  go_to(other, "One Bad Apple")
+  expect one.texts(css(".breaths")) == ["4 breaths left"]
+  expect other.texts(css(".breaths")) == ["5 breaths left"]
+}
+
 test "a breath isn't crossed off early because another tab has blown since" {
   (one, other) = open_twice()
   one.click("Cross off what's ruled out")
