@@ -175,6 +175,23 @@ class Speaker(PageTest):
             self.assertGreater(amplitude(samples, 294, pulse - 0.03, pulse + 0.03), 0.3)
         self.assertLess(amplitude(samples, 294, 6.97, 7.03), 0.03)
 
+    def test_a_take_that_was_left_is_silent_after_back_and_has_its_verdict_and_record(self):
+        self.tab.set_pipe("D4", "true")
+        for name in ["Blow", "Lead is 2 flat", "Sing it!"]:
+            self.tab.click(name)
+        self.tab.wait(1)
+        self.tab.leave_and_come_back()
+        self.assertEqual(self.tab.texts("#verdict"), ["It rings!"])
+        self.assertEqual(self.tab.texts(".caption"), ["Locked and ringing"])
+        self.assertEqual(self.tab.attribute(".record", "aria-label"), "Rung in 1 breath")
+
+        self.tab.wait(1)
+        self.tab.click("Next show")
+        self.assertEqual(self.tab.texts("#show-title"), ["Double Trouble"])
+        samples = self.tab.recording()
+        self.assertGreater(peak(samples, 0.9, 1), 0.1)
+        self.assertLess(peak(samples, 1), SILENCE)
+
     def test_leaving_the_page_ends_every_sound_for_good_however_far_it_has_got(self):
         take = ["Lead is 2 sharp", "Sing it!"]
         for steps, caption in [

@@ -104,3 +104,20 @@ test "a player who has wasted their breaths is told to guess" {
   tab.click("Hint")
   expect tip_shown(tab) == advice.out_of_breath
 }
+
+test "in a later show, a player who's out of breath is told to guess only if they ask" {
+  tab = open_quartet(:double_trouble, 2, Tuning { lead: 3, tenor: -2 })
+  tab.click("Cross off what's ruled out")
+  for note in ["D4", "F4"] {
+    for bend in ["1 flat", "true", "1 sharp"] { blow(tab, note, bend) }
+  }
+
+  blow(tab, "A♭4")
+  expect tab.texts(css(".breaths")) == ["0 breaths left"]
+    and still_open(tab, "tenor") == ["♭2", "♯2"]
+  expect tip_shown(tab).starts_with("Catch the low voices")
+  tab.click("Hint")
+  expect tip_shown(tab) == "You're out of breath, so mark your best guess and sing."
+  expect tab.texts(css(".note.chosen strong")) == ["A♭4"]
+  expect tab.has_text(css(".mouthpiece .chosen"), "true")
+}

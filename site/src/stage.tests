@@ -54,14 +54,19 @@ test "clicking a barber sets the pipe to each of his notes in turn" {
   }
 }
 
-test "a singer's mouth opens on each pulse, and closes between them" {
+test "in either octave, a singer's mouth opens on each pulse and closes between them" {
   tab = open_first()
-  set_pipe(tab, "D4", "true")
+  note = each("D4", "D5")
+  if note == "D5" { tab.click("Octave up") }
+  set_pipe(tab, note, "true")
   tab.click("Blow")
   for is_open in [true, false, true] {
     wait(1s)
     gape = number(tab, ".lead .mouth", "ry")
     expect if is_open { gape > 12.0 } else { gape < 3.0 }
+    for singer in ["bass", "baritone", "tenor"] {
+      expect number(tab, ".{singer} .mouth", "ry") == 3.1
+    }
   }
 }
 

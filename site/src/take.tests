@@ -1,6 +1,8 @@
 import test_tabs { BrowserTab, css, open_tab, wait }
-import ./helpers { FakeSpeaker, blow, open_first, show_tab }
+import ./helpers { FakeSpeaker, blow, hear_chord, open_first, show_tab }
+import ./sounds
 import ./speaker { Speaker }
+import ./tuning { Tuning }
 
 with test_tabs, Speaker = FakeSpeaker {}
 
@@ -87,4 +89,25 @@ test "what can't be pressed during the take says so, and mute and Octave up stil
   for control in ["Replay D5, true", "Hear the chord", css(".resume"), second_show] {
     expect tab.is_enabled(control)
   }
+}
+
+test "a sound in another tab neither cuts off the take nor brings its verdict sooner" {
+  (tab, other) = (open_first(), open_first())
+  tab.set_frame_rate(100)
+  tab.click("Lead is 2 flat")
+  tab.click("Sing it!")
+  wait(500ms)
+  stops = Speaker.stop.calls.size
+  expect hear_chord(other) == sounds.chord(:bad_apple, :usual, Tuning { lead: -2 })
+  expect other.texts(css(".caption")) == ["Listen to it churn"]
+  always(
+    () => tab.count(css("#verdict")) == 0 and tab.texts(css(".caption")) == ["Here it comes…"],
+    () => wait(1890ms),
+  )
+
+  wait(20ms)
+  expect tab.texts(css("#verdict")) == ["It rings!"]
+
+  // The one stop is the other tab's, as it made way for its chord.
+  expect Speaker.stop.calls.size == stops + 1
 }
