@@ -1,7 +1,9 @@
 import json
 import random
-import test_tabs { BrowserTab, css, open_tab }
-import ./helpers { FakeSpeaker, blow, go_to, open_first, pencil_in, pencilled, set_pipe, sing }
+import test_tabs { BrowserTab, css, open_tab, wait }
+import ./helpers {
+  FakeSpeaker, blow, go_to, number, open_first, pencil_in, pencilled, set_pipe, sing,
+}
 import ./pencil { Candidate, PencilMarks }
 import ./saved { Evening, Moves }
 import ./shows { Show }
@@ -71,6 +73,29 @@ test "a breath isn't crossed off early because another tab has blown since" {
   set_pipe(other, "B3", "true")
   other.click("Blow")
   expect one.count(css(".bass .ruled-out")) == 0 and one.count(css(".baritone .ruled-out")) == 10
+}
+
+test "another tab's take goes up on the sign at once, while the barbers finish this tab's breath" {
+  (one, other) = open_twice()
+  set_pipe(one, "D4", "true")
+  one.click("Blow")
+  other.click("Lead is 2 flat")
+  other.click("Sing it!")
+  wait(1s)
+  expect one.texts(css(".caption")) == ["Locked and ringing"] and one.count(css(".confetti")) == 0
+  expect one.count(css(".humming")) == 4 and number(one, ".lead .mouth", "ry") > 12.0
+  wait(3100ms)
+  expect one.count(css(".beaming")) == 4 and one.count(css(".confetti")) > 0
+}
+
+test "a round that's left in another tab is offered after the next move" {
+  tab = open_first()
+  other = open_tab("/?show=1&quartet=55")
+  other.click("Blow")
+  other.close()
+  expect not tab.is_visible("Resume an unfinished quartet")
+  tab.click("Lead is 2 flat")
+  expect tab.is_visible("Resume an unfinished quartet")
 }
 
 // Saves a round as another tab would, while this one is asleep.

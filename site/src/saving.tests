@@ -52,3 +52,19 @@ test "the player is told when their round can't be saved, and can still finish i
   sing(tab)
   expect tab.texts(css("#verdict + p")) == ["All four voices lock, and it took you 2 breaths."]
 }
+
+test "a tab that couldn't save while another did goes on saying so, and keeps its own round" {
+  (tab, other) = (open_first(), open_first())
+  tab.set_storage_full(true)
+  blow(tab, "D4")
+  tab.set_storage_full(false)
+  other.click("Bass is 1 flat")
+  tab.click("Lead is 2 flat")
+  blow(tab, "G3")
+  expect tab.has_text(role(:alert), "save") and tab.texts(css(".breaths")) == ["4 breaths left"]
+  expect tab.is_checked("Lead is 2 flat") and tab.is_checked("Bass is in tune")
+  expect other.texts(css(".breaths")) == ["6 breaths left"]
+  tab.reload()
+  blow(tab, "B3")
+  expect tab.count(role(:alert)) == 0 and other.texts(css(".breaths")) == ["5 breaths left"]
+}
