@@ -35,7 +35,7 @@ task forget_report {
 action ask() {
   restart if running
 
-  game.check_other_tabs()
+  game.catch_up()
   if not @can_check { return }
   @asked = @subject
   await next_draw()
