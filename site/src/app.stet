@@ -7,6 +7,7 @@ import ./corrections { Corrections }
 import ./game
 import ./guide { Guide }
 import ./notebook { Notebook }
+import ./opening
 import ./pitch_pipe { PitchPipe }
 import ./playback
 import ./preferences
@@ -25,7 +26,7 @@ claim never uses round.Round.new except [saved.Moves.replay]
 with Speaker = BrowserSpeaker {}
 
 view Page() {
-  if game.is_open { <Theater/> }
+  if opening.is_open { <Theater/> }
 }
 
 view Theater() {

@@ -1,18 +1,17 @@
 // Lets the player send this very quartet to a friend.
-import browser
 import icons { Icon }
 import widgets/toasts
 import ./game
+import ./link
 
 action copy_link() {
   skip if running
 
-  here = "{window.location.origin}{window.location.pathname}"
-  link = "{here}?show={game.round.show.number()}&quartet={game.seed}"
-  if await Clipboard.write(link) {
+  address = link.address_of(game.round.show, game.seed)
+  if await Clipboard.write(address) {
     toasts.show("A link to this quartet is on your clipboard.", kind: :success)
   } else {
-    toasts.show("Send them this link: {link}", duration: 0s)
+    toasts.show("Send them this link: {address}", duration: 0s)
   }
 }
 

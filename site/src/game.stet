@@ -1,8 +1,6 @@
 // The round that's being played, and the things that the player can do in it.
-import router
-import widgets/toasts
 import ./backup
-import ./link
+import ./link { Link }
 import ./pencil { Candidate }
 import ./playback
 import ./preferences
@@ -15,15 +13,11 @@ import ./sounds
 import ./tuning { Singer, Steps }
 
 const seed_count = 1_000_000
-const damaged_link = "That link is damaged, so this may not be the quartet that you were sent."
 
 // What the sign above the stage is showing.
 pub type Sign = welcome | blend(Pipe) | slide
 
-// Nothing is shown until the page has got back whatever a crash took. The next four vars get their
-// real values then.
-pub var is_open = false
-
+// These get their real values as the page opens, before anything is shown.
 pub var seed = 0
 pub var round = Moves { seed: @seed }.replay(:bad_apple)
 pub var pipe = first_pipe(@round.show)
@@ -57,17 +51,9 @@ fn latest_seed(show: Show) -> Int {
   slots.evening.value.rounds.get(show.name)?.seed else fresh_seed()
 }
 
-// The first quartet is saved before anyone can hear it, which fixes its errors. Once a link has
-// been followed it's dropped, so that a reload goes to wherever the player has got.
-task settle_in {
-  await backup.recover()
-  (show_text, quartet_text) = (router.query("show"), router.query("quartet"))
-  linked = link.read(show_text, quartet_text)
-  show = linked?.show else slots.evening.value.current
-  begin(show, linked?.seed else latest_seed(show))
-  @is_open = true
-  if linked is none { toasts.show(damaged_link, kind: :warning, duration: 0s) }
-  if show_text is not none or quartet_text is not none { router.replace("?") }
+pub fn follow(link: Link) {
+  show = link.show else slots.evening.value.current
+  begin(show, link.seed else latest_seed(show))
 }
 
 fn save() {
