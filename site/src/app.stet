@@ -14,6 +14,7 @@ import ./preferences
 import ./program { Program }
 import ./round
 import ./saved
+import ./slots
 import ./speaker { BrowserSpeaker, Speaker }
 import ./stage { Stage }
 import ./verdict { Verdict }
@@ -22,6 +23,9 @@ const config = site.Config { base: "./" }
 
 // The page gets its rounds only by replaying moves, which is proved to keep the errors and marks.
 claim never uses round.Round.new except [saved.Moves.replay]
+
+// A tab that has slept would otherwise save its old marks over another tab's.
+claim before slots.save_round(_, _) { game.catch_up called }
 
 with Speaker = BrowserSpeaker {}
 

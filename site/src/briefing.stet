@@ -39,7 +39,7 @@ pub view Resume() {
       class="resume"
       disabled={playback.is_in_suspense}
       on.click={
-        game.resume()
+        game.turn_to(:unfinished)
         focus_briefing()
       }
     >

@@ -10,7 +10,7 @@ import ./saved { Moves }
 import ./shows { Show }
 import ./slots
 import ./sounds
-import ./tuning { Singer, Steps }
+import ./tuning { Singer, Steps, Tuning }
 
 const seed_count = 1_000_000
 
@@ -45,22 +45,6 @@ pub live fewest_breaths = if playback.is_in_suspense {
   slots.evening.value.fewest_breaths
 }
 
-fn fresh_seed() -> Int { Random.below(seed_count) }
-
-fn latest_seed(show: Show) -> Int {
-  slots.evening.value.rounds.get(show.name)?.seed else fresh_seed()
-}
-
-pub fn follow(link: Link) {
-  show = link.show else slots.evening.value.current
-  begin(show, link.seed else latest_seed(show))
-}
-
-fn save() {
-  slots.save_round(@seed, @round)
-  backup.update()
-}
-
 // Tabs that have the same quartet share its breaths, its marks and its one take.
 live saved_moves = slots.evening.value.moves(@round.show, @seed)
 
@@ -78,39 +62,49 @@ fn take_in_saved_moves() {
 }
 
 // Brings the round up to date with what other tabs have done, even if this one slept through that.
+// `turn_to` and `make` begin with this, and nothing else saves.
 pub fn catch_up() {
   slots.read_again()
   take_in_saved_moves()
 }
 
-fn first_pipe(show: Show) -> Pipe { Pipe { note: show.pipe_notes()[0] } }
-
-fn sign_for(resumed: Round) -> Sign {
-  if resumed.is_sung { :slide } else { :welcome }
+fn save() {
+  slots.save_round(@seed, @round)
+  backup.update()
 }
 
-pub fn go_to(show: Show) {
+// The ways of getting to a quartet.
+pub type Destination = linked(Link) | show(Show) | next_show(Show) | new_quartet | unfinished
+
+pub fn turn_to(destination: Destination) {
   catch_up()
-  if show != @round.show { begin(show, latest_seed(show)) }
+  match destination {
+    :linked(link) => {
+      show = link.show else slots.evening.value.current
+      begin(show, link.seed else latest_seed(show))
+    }
+    :show(show) => if show != @round.show { begin(show, latest_seed(show)) }
+
+    // A round that's under way is taken up again, but one that's over makes room for a new one.
+    :next_show(show) => {
+      latest = latest_seed(show)
+      begin(
+        show,
+        if slots.evening.value.moves(show, latest).is_sung { fresh_seed() } else { latest },
+      )
+    }
+    :new_quartet => begin(@round.show, fresh_seed())
+    :unfinished => if @unfinished is some(earlier_seed) { begin(@round.show, earlier_seed) }
+  }
 }
 
-pub fn new_quartet() {
-  catch_up()
-  begin(@round.show, fresh_seed())
+fn fresh_seed() -> Int { Random.below(seed_count) }
+
+fn latest_seed(show: Show) -> Int {
+  slots.evening.value.rounds.get(show.name)?.seed else fresh_seed()
 }
 
-pub fn resume() {
-  catch_up()
-  if @unfinished is some(earlier_seed) { begin(@round.show, earlier_seed) }
-}
-
-// A round that's under way is taken up again, but one that's over makes room for a new one.
-pub fn play_next(show: Show) {
-  catch_up()
-  latest = latest_seed(show)
-  begin(show, if slots.evening.value.moves(show, latest).is_sung { fresh_seed() } else { latest })
-}
-
+// A quartet is saved before anyone can hear it, which fixes its errors.
 fn begin(show: Show, new_seed: Int) {
   if playback.is_in_suspense { return }
   playback.stop()
@@ -119,6 +113,41 @@ fn begin(show: Show, new_seed: Int) {
   @pipe = first_pipe(show)
   @sign = sign_for(@round)
   save()
+}
+
+fn first_pipe(show: Show) -> Pipe { Pipe { note: show.pipe_notes()[0] } }
+
+fn sign_for(resumed: Round) -> Sign {
+  if resumed.is_sung { :slide } else { :welcome }
+}
+
+// The things that the player does in a round which have to be saved.
+type Move =
+  | blow(Pipe)
+  | correct(Singer, Steps)
+  | pencil(mark: Candidate, is_pencilled: Bool)
+  | sing(shown: Tuning)
+
+// Returns false, and saves nothing, for a breath that can't be blown.
+fn make(move: Move) -> ignorable Bool {
+  catch_up()
+  match move {
+    :blow(setting) => {
+      is_new = not @round.has_tried(setting)
+      if not @round.blow(setting) { return false }
+      @is_first_hearing = is_new or (@is_first_hearing and playback.blown == some(setting))
+    }
+    :correct(singer, steps) => @round.correct(singer, steps)
+    :pencil(mark, is_pencilled) => slots.save_pencil_mark(@seed, @round, mark, is_pencilled)
+    :sing(shown) => {
+      for singer in Singer.all { @round.correct(singer, shown.steps(singer)) }
+      @round.sing()
+      @records_before_take = slots.evening.value.fewest_breaths
+    }
+  }
+
+  save()
+  true
 }
 
 pub fn hear_chord() {
@@ -136,41 +165,22 @@ pub fn aim_at(singer: Singer) {
 pub fn bend_pipe(bend: Bend) { @pipe.bend = bend }
 
 pub fn blow(setting: Pipe) {
-  if playback.is_in_suspense { return }
-  catch_up()
-  is_new = not @round.has_tried(setting)
-  if not @round.blow(setting) { return }
-  @is_first_hearing = is_new or (@is_first_hearing and playback.blown == some(setting))
+  if playback.is_in_suspense or not make(:blow(setting)) { return }
   @sign = :blend(setting)
-  save()
   playback.play(
     :breath(setting),
     sounds.breath(@round.show, preferences.octave, @round.errors, setting),
   )
 }
 
-pub fn correct(singer: Singer, steps: Steps) {
-  catch_up()
-  @round.correct(singer, steps)
-  save()
-}
+pub fn correct(singer: Singer, steps: Steps) { make(:correct(singer, steps)) }
 
-pub fn set_pencil(mark: Candidate, is_pencilled: Bool) {
-  catch_up()
-  slots.save_pencil_mark(@seed, @round, mark, is_pencilled)
+pub fn set_pencil(mark: Candidate, is_pencilled: Bool) { make(:pencil(mark, is_pencilled)) }
 
-  // This is now the quartet that was played last.
-  save()
-}
-
+// What's sung is what the player sees, even if this tab has slept through other marks.
 pub fn sing() {
-  // What's sung is what the player sees, even if this tab has slept through other marks.
   shown = @round.corrections
-  catch_up()
-  for singer in Singer.all { @round.correct(singer, shown.steps(singer)) }
-  @round.sing()
-  @records_before_take = slots.evening.value.fewest_breaths
-  save()
+  make(:sing(shown))
   perform(:performance, @round)
 }
 

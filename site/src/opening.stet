@@ -12,7 +12,7 @@ pub var is_open = false
 task settle_in {
   await backup.recover()
   linked = link.take_from_address()
-  game.follow(linked else Link {})
+  game.turn_to(:linked(linked else Link {}))
   @is_open = true
   if linked is none { toasts.show(damaged_link, kind: :warning, duration: 0s) }
 }

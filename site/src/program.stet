@@ -16,7 +16,7 @@ pub view Program() {
     items={Show.all}
     selected={game.round.show}
     disabled={@locked.map(show => Int(show))}
-    on.select={game.go_to(value)}
+    on.select={game.turn_to(:show(value))}
   >
     view label(show) {
       <span class="number">"{show.number()}"</span>

@@ -41,7 +41,7 @@ pub view Verdict() {
         <button
           class="primary"
           on.click={
-            game.play_next(show)
+            game.turn_to(:next_show(show))
             focus_briefing()
           }
         >
@@ -51,7 +51,7 @@ pub view Verdict() {
       <button
         class.primary={@next is none}
         on.click={
-          game.new_quartet()
+          game.turn_to(:new_quartet)
           focus_briefing()
         }
       >
