@@ -10,26 +10,23 @@ import ./saved { Moves }
 import ./shows { Show }
 import ./slots
 import ./sounds
+import ./synth { Sound }
 import ./tuning { Singer, Steps, Tuning }
 
 const seed_count = 1_000_000
-
-// What the sign above the stage is showing.
-pub type Sign = welcome | blend(Pipe) | slide
 
 // These get their real values as the page opens, before anything is shown.
 pub var seed = 0
 pub var round = Moves { seed: @seed }.replay(:bad_apple)
 pub var pipe = first_pipe(@round.show)
-pub var sign = Sign.welcome
+
+// What this tab last blew, unless the quartet has changed or has performed since.
+pub var latest_breath: Pipe? = none
 
 // Whether the latest blow spent a breath, or began one again that was still on its first hearing.
 pub var is_first_hearing = false
 
 pub live pencilled = slots.pencil_marks.value.of(@round.show, @seed)
-
-// What the slide is of. The perfect chord takes the place of the player's own only while it sounds.
-pub live performed = if playback.cue is some(:encore) { @round.perfected() } else { @round }
 
 // A link can put a new quartet in the place of one that's under way.
 pub live unfinished = slots.evening.value.unfinished(@round.show, @seed, slots.pencil_marks.value)
@@ -58,7 +55,7 @@ fn take_in_saved_moves() {
   if @round.is_sung { return }
   moves = @saved_moves
   moves.play_on(edit @round)
-  if @round.is_sung { @sign = sign_for(@round) }
+  if @round.is_sung { @latest_breath = none }
 }
 
 // Brings the round up to date with what other tabs have done, even if this one slept through that.
@@ -111,15 +108,11 @@ fn begin(show: Show, new_seed: Int) {
   @seed = new_seed
   @round = slots.evening.value.moves(show, new_seed).replay(show)
   @pipe = first_pipe(show)
-  @sign = sign_for(@round)
+  @latest_breath = none
   save()
 }
 
 fn first_pipe(show: Show) -> Pipe { Pipe { note: show.pipe_notes()[0] } }
-
-fn sign_for(resumed: Round) -> Sign {
-  if resumed.is_sung { :slide } else { :welcome }
-}
 
 // The things that the player does in a round which have to be saved.
 type Move =
@@ -166,11 +159,13 @@ pub fn bend_pipe(bend: Bend) { @pipe.bend = bend }
 
 pub fn blow(setting: Pipe) {
   if playback.is_in_suspense or not make(:blow(setting)) { return }
-  @sign = :blend(setting)
-  playback.play(
-    :breath(setting),
-    sounds.breath(@round.show, preferences.octave, @round.errors, setting),
-  )
+  @latest_breath = setting
+  playback.play(:breath(setting), sound_of(setting))
+}
+
+// The speaker plays this, and the stage draws its blend.
+pub fn sound_of(setting: Pipe) -> Sound {
+  sounds.breath(@round.show, preferences.octave, @round.errors, setting)
 }
 
 pub fn correct(singer: Singer, steps: Steps) { make(:correct(singer, steps)) }
@@ -181,14 +176,14 @@ pub fn set_pencil(mark: Candidate, is_pencilled: Bool) { make(:pencil(mark, is_p
 pub fn sing() {
   shown = @round.corrections
   make(:sing(shown))
-  perform(:performance, @round)
+  perform(:take, @round)
 }
 
 // Everyone gets to hear the chord ring, even after a wrong answer.
 pub fn encore() { perform(:encore, @round.perfected()) }
 
 fn perform(cue: playback.Cue, sung: Round) {
-  @sign = :slide
+  @latest_breath = none
   playback.play(
     cue,
     sounds.performance(sung.show, preferences.octave, sung.errors, sung.corrections),

@@ -3,11 +3,11 @@ import ./game
 import ./loudness
 import ./playback
 import ./preferences
-import ./pulses { Pipe, pipe_pitch, singers_on }
+import ./pulses { singers_on }
 import ./ribbon
 import ./round { Round }
+import ./scene { Breath }
 import ./slide { Slide }
-import ./sounds
 import ./words
 
 const width = 560.0
@@ -17,17 +17,17 @@ pub view Marquee() {
   <g transform="translate(120 66)">
     <rect class="sign" x="-22" y="-54" width={width + 44.0} height="102" rx="14"/>
     <rect class="bulbs" x="-22" y="-54" width={width + 44.0} height="102" rx="14" pathLength="60"/>
-    if playback.cue is some(:chord) {
-      <Banner top="Listen to it churn" bottom="“Aaaaaaaaaaah!”"/>
-    } else if game.sign is :blend(pipe) {
-      <Blend pipe={pipe}/>
-    } else if game.sign is :slide {
-      <text class="caption" x={width / 2.0} y="-29">
-        {slide_caption(game.performed, playback.is_sliding)}
-      </text>
-      <g transform="translate(0 9)"><Slide sung={game.performed} width={width}/></g>
-    } else {
-      <Banner top="Four barbers hold one enormous chord" bottom="Something in it is sour"/>
+    match scene.sign {
+      :welcome => <Banner
+        top="Four barbers hold one enormous chord"
+        bottom="Something in it is sour"
+      />
+      :chord => <Banner top="Listen to it churn" bottom="“Aaaaaaaaaaah!”"/>
+      :blend(breath) => <Blend breath={breath}/>
+      :performance(sung, is_sliding) => {
+        <text class="caption" x={width / 2.0} y="-29">{slide_caption(sung, is_sliding)}</text>
+        <g transform="translate(0 9)"><Slide sung={sung} width={width}/></g>
+      }
     }
   </g>
 }
@@ -43,17 +43,13 @@ view Banner(top: Str, bottom: Str) {
 }
 
 // The loudness of the pipe and the singers who meet it, all mixed together.
-view Blend(pipe: Pipe) {
+view Blend(breath: Breath) {
   live show = game.round.show
-  live tones = sounds.breath(@show, preferences.octave, game.round.errors, pipe).tones
-  live levels = ribbon.sample(
-    480,
-    moment => loudness.of_blend(@tones, pipe_pitch(@show, preferences.octave, pipe), moment),
-  )
-  live throbs = singers_on(@show, pipe.note).size
-  live caption = "What you hear at {words.pipe(@show, preferences.octave, pipe)}"
+  live levels = ribbon.sample(480, moment => loudness.of_blend(breath.sound, moment))
+  live throbs = singers_on(@show, breath.pipe.note).size
+  live caption = "What you hear at {words.pipe(@show, preferences.octave, breath.pipe)}"
     + (if @throbs > 1 { ": {@throbs} voices at once" } else { "" })
-  live is_sounding = playback.blown == some(pipe)
+  live is_sounding = playback.blown == some(breath.pipe)
   live heard = if @is_sounding { width * playback.breath_progress } else { width }
 
   <text class="caption" x={width / 2.0} y="-29">{@caption}</text>

@@ -6,7 +6,7 @@ import ./speaker { Speaker }
 import ./synth { Sound }
 import ./tuning { breath_seconds }
 
-pub type Cue = chord | breath(Pipe) | performance | encore | example
+pub type Cue = chord | breath(Pipe) | take | encore | example
 
 // Test this with `is`. In a page, Stet 56 gets `cue == some(:chord)` wrong.
 pub var cue: Cue? = none
@@ -16,10 +16,10 @@ pub var seconds = 0.0
 pub live breath_progress = min(@seconds / F64(breath_seconds), 1.0)
 
 // The singers are still on their way to their corrected notes.
-pub live is_sliding = @cue is some(:performance | :encore) and @seconds < synth.scoop_end
+pub live is_sliding = @cue is some(:take | :encore) and @seconds < synth.scoop_end
 
 // The player gets one take, so until it has reached its verdict, nothing may take its place.
-pub live is_in_suspense = @cue is some(:performance) and @is_sliding
+pub live is_in_suspense = @cue is some(:take) and @is_sliding
 
 // Every tab shows the same mute button, so it has to silence them all.
 live muted = storage.slot("muted", false, on.outside_change: Speaker.stop())

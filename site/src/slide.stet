@@ -9,7 +9,7 @@ const reach = 27.0
 
 // True pitch is at y = 0, and sharp is above it.
 pub view Slide(sung: Round, width: F64) {
-  live is_sounding = playback.cue is some(:performance | :encore)
+  live is_sounding = playback.cue is some(:take | :encore)
   live x_per_second = width / F64(performance_seconds)
   live heard = if @is_sounding { @x_per_second * playback.seconds } else { width }
   live (start, end) = (@x_per_second * scoop_start, @x_per_second * scoop_end)

@@ -17,7 +17,7 @@ test "the drawn loudness follows the samples, for every setting of every pipe" {
       for moment in 3..=97 {
         progress = F64(moment) / 101.0
         heard = listening.loudness(sound, samples, hertz(reference), progress)
-        expect heard.is_near(loudness.of_blend(sound.tones, reference, progress), 0.03)
+        expect heard.is_near(loudness.of_blend(sound, progress), 0.03)
         if counts is [count] {
           expect heard.is_near(loudness.of_throb(count, progress), 0.03)
         }

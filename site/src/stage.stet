@@ -4,10 +4,9 @@ import ./game
 import ./loudness
 import ./marquee { Marquee }
 import ./playback
-import ./preferences
-import ./pulses { pipe_pitch, singers_on }
+import ./pulses { singers_on }
+import ./scene
 import ./scenery
-import ./sounds
 import ./tuning { Singer }
 
 // Where the middle of a singer's face is.
@@ -26,25 +25,22 @@ live lit = if game.round.is_sung and playback.blown is none {
 }
 
 // They all move with the blend, since a mouth that followed its own throb would give him away.
-live throb = if playback.blown is some(pipe) {
-  tones = sounds.breath(game.round.show, preferences.octave, game.round.errors, pipe).tones
-  loudness.of_blend(
-    tones,
-    pipe_pitch(game.round.show, preferences.octave, pipe),
-    playback.breath_progress,
-  )
+live throb = if scene.pose is :humming(breath) {
+  loudness.of_blend(breath.sound, playback.breath_progress)
 } else {
   0.0
 }
 
-live is_ringing = mood_of(:lead) == :beaming
+live is_ringing = scene.pose is :ringing
 
 fn mood_of(singer: Singer) -> Mood {
-  if playback.blown is not none { return :humming }
-  if playback.cue is some(:chord) or playback.is_sliding { return :singing }
-  if game.sign is not :slide { return :resting }
-  sung = game.performed
-  if sung.rings() { :beaming } else if sung.miss(singer) == 0 { :wincing } else { :sheepish }
+  match scene.pose {
+    :resting => :resting
+    :humming(_) => :humming
+    :singing => :singing
+    :ringing => :beaming
+    :sour(sung) => if sung.miss(singer) == 0 { :wincing } else { :sheepish }
+  }
 }
 
 pub view Stage() {
