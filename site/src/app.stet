@@ -27,6 +27,9 @@ claim never uses round.Round.new except [saved.Moves.replay]
 // A tab that has slept would otherwise save its old marks over another tab's.
 claim before slots.save_round(_, _) { game.catch_up called }
 
+// No sound can get around the guard that lets a take reach its verdict.
+claim never uses Speaker.play except [playback.play]
+
 with Speaker = BrowserSpeaker {}
 
 view Page() {
@@ -39,7 +42,7 @@ view Theater() {
   <div class="theater light">
     <header>
       <h1>"Who's " <em>"Flat"</em> " in the Quartet"</h1>
-      <button class="on-night" disabled={playback.is_in_suspense} on.click={game.hear_chord()}>
+      <button class="on-night" disabled={not playback.can_stop} on.click={game.hear_chord()}>
         <Icon name={icons.music}/>
         "Hear the chord"
       </button>

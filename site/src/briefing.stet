@@ -37,7 +37,7 @@ pub view Resume() {
   if game.unfinished is not none {
     <button
       class="resume"
-      disabled={playback.is_in_suspense}
+      disabled={not playback.can_stop}
       on.click={
         game.turn_to(:unfinished)
         focus_briefing()

@@ -103,8 +103,7 @@ fn latest_seed(show: Show) -> Int {
 
 // A quartet is saved before anyone can hear it, which fixes its errors.
 fn begin(show: Show, new_seed: Int) {
-  if playback.is_in_suspense { return }
-  playback.stop()
+  if not playback.stop() { return }
   @seed = new_seed
   @round = slots.evening.value.moves(show, new_seed).replay(show)
   @pipe = first_pipe(show)
@@ -158,9 +157,8 @@ pub fn aim_at(singer: Singer) {
 pub fn bend_pipe(bend: Bend) { @pipe.bend = bend }
 
 pub fn blow(setting: Pipe) {
-  if playback.is_in_suspense or not make(:blow(setting)) { return }
-  @latest_breath = setting
-  playback.play(:breath(setting), sound_of(setting))
+  if not make(:blow(setting)) { return }
+  if playback.play(:breath(setting), sound_of(setting)) { @latest_breath = setting }
 }
 
 // The speaker plays this, and the stage draws its blend.

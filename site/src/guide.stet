@@ -64,7 +64,7 @@ pub view Guide(on.close) {
 }
 
 fn stop_example() {
-  if playback.cue is some(:example) { playback.stop() }
+  if playback.cue is some(:example) { _ = playback.stop() }
 }
 
 view Example() {
@@ -89,7 +89,7 @@ view Example() {
       />
     </label>
     <button
-      disabled={playback.is_in_suspense}
+      disabled={not playback.can_stop}
       on.click={playback.play(
         :example,
         sounds.breath(:bad_apple, preferences.octave, @errors, @pipe),

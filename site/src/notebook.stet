@@ -74,7 +74,7 @@ view Entry(clue: Clue, is_latest: Bool) {
       <button
         class="ghost small icon"
         aria-label="Replay {@setting}"
-        disabled={playback.is_in_suspense}
+        disabled={not playback.can_stop}
         on.click={game.blow(clue.pipe)}
       >
         <Icon name={icons.rotate_ccw}/>

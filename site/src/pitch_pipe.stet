@@ -49,7 +49,7 @@ pub view PitchPipe() {
       <button
         id="blow"
         class="primary"
-        disabled={playback.is_in_suspense or not game.round.can_blow(game.pipe)}
+        disabled={not playback.can_stop or not game.round.can_blow(game.pipe)}
         on.click={game.blow(game.pipe)}
       >
         <Dial/>

@@ -18,22 +18,58 @@ pub live breath_progress = min(@seconds / F64(breath_seconds), 1.0)
 // The singers are still on their way to their corrected notes.
 pub live is_sliding = @cue is some(:take | :encore) and @seconds < synth.scoop_end
 
-// The player gets one take, so until it has reached its verdict, nothing may take its place.
+// The take is still on its way to its verdict.
 pub live is_in_suspense = @cue is some(:take) and @is_sliding
 
-// Every tab shows the same mute button, so it has to silence them all.
+// The player gets one take, so nothing may cut it off before its verdict. `stop` alone keeps that
+// rule, and whatever starts a sound or changes the quartet has to get past it. A control that does
+// either should also be disabled while this is false, but only so that it doesn't look as if it
+// would work.
+pub live can_stop = not @is_in_suspense
+
+// Returns false, and leaves the sound alone, if it can't be stopped.
+pub fn stop() -> Bool {
+  if not @can_stop { return false }
+  finish_drawings()
+  Speaker.stop()
+  true
+}
+
+// A new sound stops the one before it. If that can't be done, this plays nothing and returns false.
+pub fn play(new_cue: Cue, sound: Sound) -> ignorable Bool {
+  if not stop() { return false }
+  play_through(new_cue, sound)
+  true
+}
+
+// Leaving the page ends even a take. A browser may freeze a page that's left, and Back would wake
+// its sound in the middle of a fade, so this unplugs the speaker.
+task end_on_leaving {
+  loop {
+    await Window.wait_for(["pagehide"])
+    finish_drawings()
+    speaker.unplug()
+  }
+}
+
+fn finish_drawings() {
+  play_through.stop()
+  @cue = none
+}
+
+// Mute silences the speaker and leaves the drawings to run, so it's safe during a take. Every tab
+// shows the same button, so it has to silence them all.
 live muted = storage.slot("muted", false, on.outside_change: Speaker.stop())
 pub live is_muted = @muted.value
 
-pub fn play(new_cue: Cue, sound: Sound) {
-  if not @is_in_suspense { play_through(new_cue, sound) }
+pub fn toggle_mute() {
+  @muted.set(not @is_muted)
+  Speaker.stop()
 }
 
-// A new sound cuts off the one before it.
 action play_through(new_cue: Cue, sound: Sound) {
   restart if running
 
-  Speaker.stop()
   @cue = new_cue
   @seconds = 0.0
   delay = await start_speaker(sound)
@@ -53,24 +89,4 @@ fn start_speaker(sound: Sound) -> Duration {
   // The player may have muted the page while the speaker was waking up.
   if @is_muted { Speaker.stop() }
   if answer is :starts_in(delay) { delay } else { 0s }
-}
-
-pub fn stop() {
-  play_through.stop()
-  Speaker.stop()
-  @cue = none
-}
-
-// The speaker goes dead when the page is left, so Back finds the drawings finished too.
-task finish_on_leaving {
-  loop {
-    await Window.wait_for(["pagehide"])
-    play_through.stop()
-    @cue = none
-  }
-}
-
-pub fn toggle_mute() {
-  @muted.set(not @is_muted)
-  Speaker.stop()
 }

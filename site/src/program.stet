@@ -7,7 +7,7 @@ import ./playback
 import ./shows { Show }
 
 pub view Program() {
-  live locked = Show.all.filter(show => playback.is_in_suspense and show != game.round.show)
+  live locked = Show.all.filter(show => not playback.can_stop and show != game.round.show)
 
   <tabs.Tabs
     id="shows"

@@ -19,13 +19,10 @@ var volume_of_latest: GainNode? = none
 // Every sound goes out through this, including one that's fading out or echoing.
 var plug: GainNode? = none
 
-// A browser may freeze a page that's left, and Back would wake its sound where it had got to. A
-// fade would be frozen too, so this cuts it dead.
-task pull_plug_on_leaving {
-  loop {
-    await Window.wait_for(["pagehide"])
-    if @plug.take() is some(plug) { plug.disconnect() }
-  }
+// Cuts every sound dead, where `stop` would fade it out. It isn't part of the port, since a page
+// that's being left can't reach a test's fake.
+pub fn unplug() {
+  if @plug.take() is some(plug) { plug.disconnect() }
 }
 
 pub BrowserSpeaker is Speaker {
