@@ -51,5 +51,5 @@ pub const settled: Text =
 pub const out_of_breath: Text = "You're out of breath, so mark your best guess and sing."
 
 pub fn suggestion(show: Show, octave: Octave, pipe: Pipe) -> Text {
-  "Try the pipe at {words.pipe(show, octave, pipe)}. That should tell you the most."
+  "Try the pipe at {words.setting(show, octave, pipe)}. That should tell you the most."
 }

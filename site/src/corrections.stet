@@ -149,7 +149,7 @@ view Mark(singer: Singer, error: Steps, is_pencilling: Bool, is_tab_stop: Bool, 
         on.change={game.correct(singer, -error)}
       />
     }
-    <span aria-hidden="true">{words.mark(error)}</span>
+    <span aria-hidden="true">{words.glyph(error)}</span>
     if @is_pencilled { <Icon name={icons.pencil}/> }
   </label>
 }

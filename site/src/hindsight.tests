@@ -1,7 +1,8 @@
 import random
 import ./tuning { Singer, Tuning }
 
-// Follows the ticket's words, with marks that it's handed and doesn't read back from the round.
+// Follows README.md's rule that every sour take is explained. It's handed the marks, and doesn't
+// read them back from the round.
 fn plain_slip(show: Show, errors: Tuning, blown: [Pipe], marks: Tuning) -> Slip? {
   for pipe in blown {
     (marked, real) = (reading(show, marks, pipe), reading(show, errors, pipe))

@@ -10,20 +10,20 @@ import ./pulses { Pipe }
 type Hint = settled | out_of_breath | suggestion(Pipe)
 
 // A breath isn't taken into account until it has been heard to its end.
-live heard = if game.is_first_hearing and playback.blown is some(sounding) {
+live heard_clues = if game.is_first_hearing and playback.blown is some(sounding) {
   game.round.clues.filter(clue => clue.pipe != sounding)
 } else {
   game.round.clues
 }
 
 live show = game.round.show
-pub live possible = possibilities(@show, @heard)
-pub live is_listening = @heard.size < game.round.clues.size
+pub live possible = possibilities(@show, @heard_clues)
+pub live is_listening = @heard_clues.size < game.round.clues.size
 
 var hint: Hint? = none
 
 pub live tip = match @hint {
-  none => advice.tip(@show, @heard, @possible)
+  none => advice.tip(@show, @heard_clues, @possible)
   some(:settled) => advice.settled
   some(:out_of_breath) => advice.out_of_breath
   some(:suggestion(pipe)) => advice.suggestion(@show, preferences.octave, pipe)

@@ -47,14 +47,14 @@ view Blend(breath: Breath) {
   live show = game.round.show
   live levels = ribbon.sample(480, moment => loudness.of_blend(breath.sound, moment))
   live throbs = singers_on(@show, breath.pipe.note).size
-  live caption = "What you hear at {words.pipe(@show, preferences.octave, breath.pipe)}"
+  live caption = "What you hear at {words.setting(@show, preferences.octave, breath.pipe)}"
     + (if @throbs > 1 { ": {@throbs} voices at once" } else { "" })
   live is_sounding = playback.blown == some(breath.pipe)
-  live heard = if @is_sounding { width * playback.breath_progress } else { width }
+  live drawn_width = if @is_sounding { width * playback.breath_progress } else { width }
 
   <text class="caption" x={width / 2.0} y="-29">{@caption}</text>
   <line class="rail" x2={width} y1="9" y2="9"/>
-  <svg y="-21" width={@heard} height="60">
+  <svg y="-21" width={@drawn_width} height="60">
     <polygon
       class="blend"
       transform="translate(0 30)"
@@ -62,6 +62,6 @@ view Blend(breath: Breath) {
     />
   </svg>
   if @is_sounding {
-    <line class="needle" x1={@heard} x2={@heard} y1="-21" y2="39"/>
+    <line class="needle" x1={@drawn_width} x2={@drawn_width} y1="-21" y2="39"/>
   }
 }

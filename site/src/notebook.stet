@@ -53,7 +53,7 @@ view Entry(clue: Clue, is_latest: Bool) {
   var has_asked = false
 
   live show = game.round.show
-  live setting = words.pipe(@show, preferences.octave, clue.pipe)
+  live setting = words.setting(@show, preferences.octave, clue.pipe)
   live is_sounding = playback.blown == some(clue.pipe)
   live progress = if @is_sounding { playback.breath_progress } else { 1.0 }
   live is_counted = @has_asked or preferences.counts_for_me

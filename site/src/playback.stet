@@ -6,6 +6,7 @@ import ./speaker { Speaker }
 import ./synth { Sound }
 import ./tuning { breath_seconds }
 
+// The take is the one time that the player's marks are sung. An encore is always in tune.
 pub type Cue = chord | breath(Pipe) | take | encore | example
 
 // Test this with `is`. In a page, Stet 56 gets `cue == some(:chord)` wrong.

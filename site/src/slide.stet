@@ -11,13 +11,13 @@ const reach = 27.0
 pub view Slide(sung: Round, width: F64) {
   live is_sounding = playback.cue is some(:take | :encore)
   live x_per_second = width / F64(performance_seconds)
-  live heard = if @is_sounding { @x_per_second * playback.seconds } else { width }
+  live drawn_width = if @is_sounding { @x_per_second * playback.seconds } else { width }
   live (start, end) = (@x_per_second * scoop_start, @x_per_second * scoop_end)
 
   <line class="rail" x2={width}/>
   <text x="-4" y="-14">"♯"</text>
   <text x="-4" y="24">"♭"</text>
-  <svg y="-32" width={@heard} height="64">
+  <svg y="-32" width={@drawn_width} height="64">
     <g transform="translate(0 32)">
       for singer in Singer.all {
         from = height_of(sung, sung.errors.steps(singer))

@@ -59,7 +59,8 @@ pub fn chord(show: Show, octave: Octave, errors: Tuning) -> Sound {
   Sound { tones: voices(show, octave, errors, Tuning {}), fade_seconds: 0.5 }
 }
 
-// The singers begin on their sour chord, and slide to wherever their corrections send them.
+// A performance is the take or an encore. The singers begin on their sour chord, and slide to
+// wherever their corrections send them.
 pub fn performance(show: Show, octave: Octave, errors: Tuning, corrections: Tuning) -> Sound {
   // These are the pitches before the slide, and after it.
   claim result.tones.map(tone => tone.pitch + tone.scoop)

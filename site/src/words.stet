@@ -24,7 +24,8 @@ pub fn error(steps: Int) -> Text {
   if steps < 0 { "{-steps} flat" } else if steps > 0 { "{steps} sharp" } else { "in tune" }
 }
 
-pub fn mark(steps: Int) -> Text {
+// An error as it's written on a ruler, such as ♭2.
+pub fn glyph(steps: Int) -> Text {
   if steps < 0 { "♭{-steps}" } else if steps > 0 { "♯{steps}" } else { "0" }
 }
 
@@ -36,13 +37,14 @@ pub fn bend(steps: Bend) -> Text {
   if steps == 0 { "true" } else { error(steps) }
 }
 
-pub fn pipe(show: Show, octave: Octave, setting: Pipe) -> Text {
-  "{note_name(show, octave, setting.note)}, {bend(setting.bend)}"
+// A setting of the pipe, such as "D4, 1 flat".
+pub fn setting(show: Show, octave: Octave, pipe: Pipe) -> Text {
+  "{note_name(show, octave, pipe.note)}, {bend(pipe.bend)}"
 }
 
-// A setting as it's named in a sentence, where a comma would be confusing.
-fn breath(show: Show, octave: Octave, setting: Pipe) -> Text {
-  "{note_name(show, octave, setting.note)} {bend(setting.bend)}"
+// In a list, or in the middle of a sentence, the comma would be confusing.
+fn setting_without_comma(show: Show, octave: Octave, pipe: Pipe) -> Text {
+  "{note_name(show, octave, pipe.note)} {bend(pipe.bend)}"
 }
 
 fn tally(counts: [Int]) -> Text {
@@ -93,7 +95,7 @@ pub fn finding(show: Show, octave: Octave, found: Finding) -> List<Text> {
 }
 
 fn reason(show: Show, octave: Octave, breaths: [Clue]) -> Text {
-  names = list(breaths.map(clue => breath(show, octave, clue.pipe)), "and")
+  names = list(breaths.map(clue => setting_without_comma(show, octave, clue.pipe)), "and")
   match breaths.size {
     0 => "all four are off"
     1 => "{names} alone rules that out"
@@ -118,13 +120,13 @@ pub fn outcome(round: Round, singer: Singer) -> Text {
 
 pub fn looking_back(show: Show, octave: Octave, slip: Slip) -> Text {
   match slip {
-    :against_a_breath(found) =>
-      "At {breath(show, octave, found.pipe)} your marks would have given {tally(found.marked)}, "
-        + "but you heard {tally(found.real)}."
+    :against_a_breath(found) => "At {setting_without_comma(show, octave, found.pipe)} "
+      + "your marks would have given {tally(found.marked)}, but you heard {tally(found.real)}."
     :wrong_number_off(count) => "Your marks have {count.with_noun("singer", "singers")} off, "
       + "and this show has {show.off_count}."
-    :never_tried(found) => "Your marks fit every breath, but {breath(show, octave, found.pipe)} would have told them from the "
-      + "truth: {tally(found.marked)} for your marks, and {tally(found.real)} for the real quartet."
+    :never_tried(found) => "Your marks fit every breath, but "
+      + "{setting_without_comma(show, octave, found.pipe)} would have told them from the truth: "
+      + "{tally(found.marked)} for your marks, and {tally(found.real)} for the real quartet."
   }
 }
 

@@ -70,12 +70,12 @@ fn why_not(
     is_reason(show, clues, singer, Impossible { error, breaths })
   }
 
-  fewest_breaths(show, clues, quartets.filter(errors => errors.steps(singer) == error))
+  shortest_reason(show, clues, quartets.filter(errors => errors.steps(singer) == error))
 }
 
 // The fewest of these breaths that leave none of the suspects. Among equally few, it takes those
 // whose first is earliest, then their second, and so on.
-fn fewest_breaths(show: Show, clues: [Clue], suspects: [Tuning]) -> List<Clue>? {
+fn shortest_reason(show: Show, clues: [Clue], suspects: [Tuning]) -> List<Clue>? {
   claim if result is some(named) {
     every clue in named { clues.has(clue) } and leave_none(show, named, suspects)
   }
@@ -91,8 +91,8 @@ fn fewest_breaths(show: Show, clues: [Clue], suspects: [Tuning]) -> List<Clue>? 
   first = try clues.first()
   left = suspects.filter(errors => reading(show, errors, first.pipe) == first.counts)
   if left.is_empty() { return [first] }
-  others = try fewest_breaths(show, clues[1..], left)
-  if fewest_breaths(show, clues[1..], suspects) is some(without) and without.size <= others.size {
+  others = try shortest_reason(show, clues[1..], left)
+  if shortest_reason(show, clues[1..], suspects) is some(without) and without.size <= others.size {
     return without
   }
 

@@ -9,7 +9,8 @@ fn choices(count: Int) -> List<List<Int>> {
   found.sorted_by(places => (places.size, places[..]))
 }
 
-// Follows the ticket's words, by trying each choice of breaths in turn on every quartet.
+// Follows README.md's rule for the check, by trying each choice of breaths in turn on every
+// quartet.
 fn plain_check(show: Show, clues: [Clue], pencilled: [Candidate]) -> List<Finding> {
   // For each mark, which breaths each quartet that has it agrees with.
   var agreements = Map<Candidate, Set<List<Bool>>>()
