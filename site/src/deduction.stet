@@ -59,6 +59,8 @@ fn has_his_throb(show: Show, singer: Singer, error: Steps, clue: Clue) -> Bool {
   pulses.pulses(show, singer, error, clue.pipe) is some(count) and clue.counts.has(count)
 }
 
+// On each note these go flat, true, sharp, and a hint names the first of those that are equally
+// good. hindsight.stet lists the same settings in another order, and neither can take the other's.
 pub fn pipe_settings(show: Show) -> List<Pipe> {
   claim every pipe: Pipe { result.has(pipe) == show.pipe_notes().has(pipe.note) }
 

@@ -18,6 +18,12 @@ test "the best pipe tells the possibilities apart, and there's none once it's se
   expect best_pipe(:bad_apple, [Tuning { lead: -3 }]) is none
 }
 
+test "of settings that are equally good, the best pipe is the flattest" {
+  // Each of D4's three bends tells these two apart.
+  expect best_pipe(:bad_apple, [Tuning { lead: 2 }, Tuning { lead: 3 }])
+    == some(Pipe { note: 6, bend: -1 })
+}
+
 test "every reading of every setting is explained by just the errors that could make it" {
   set_time_limit(120s)
   show = each(Show.all)

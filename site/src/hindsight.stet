@@ -10,8 +10,6 @@ pub data Difference { pipe: Pipe, marked: List<Int>, real: List<Int> }
 
 pub type Slip = against_a_breath(Difference) | wrong_number_off(Int) | never_tried(Difference)
 
-const bends_in_turn: List<Bend> = [0, -1, 1]
-
 // The first thing that was wrong with the marks.
 pub fn slip(round: Round) -> Slip? {
   spec sung = round.marks()
@@ -54,6 +52,10 @@ pub fn slip(round: Round) -> Slip? {
   :never_tried(try first_difference(round, settings_in_turn(round.show)))
 }
 
+const bends_in_turn: List<Bend> = [0, -1, 1]
+
+// Looking back names the first of these that would have told, and README.md promises a true pipe
+// before a bent one. deduction.pipe_settings has to put flat first, or some hints would change.
 fn settings_in_turn(show: Show) -> List<Pipe> {
   claim every pipe: Pipe { result.has(pipe) == show.pipe_notes().has(pipe.note) }
 

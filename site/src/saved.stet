@@ -74,8 +74,14 @@ pub proof fn a_saved_round_comes_back(seed: Int, round: Round) {
   claim if Moves.of(seed, round).replay(round.show) returns again { again == round }
 }
 
-// `rounds` has each show's latest quartet, and `earlier` has the rest, by show and seed. A key
-// that's text is a show's name.
+// `rounds` has each show's latest quartet, and `earlier` has the rest, by show and seed, in the
+// order that they were left. A key that's text is a show's name.
+//
+// One map would be simpler, but this is the form that's in players' browsers. The first version of
+// the page saved only `rounds`, and `earlier` was added beside it so that those saves still open,
+// and so that a tab with that version can still read these. Read a round by `moves`, which looks in
+// both. Only `record`, which moves a round from one to the other, and `advance_to`, which has to
+// visit them all, need to handle both as well.
 pub type Evening {
   pub readonly current: Show = :bad_apple,
   pub readonly rounds: Map<Text, Moves> = Map(),
@@ -104,6 +110,9 @@ pub fn Evening.new() -> Evening { Evening {} }
 // All that the player has done with this quartet.
 pub fn Evening.moves(self, show: Show, seed: Int) -> Moves {
   if @rounds.get(show.name) is some(latest) and latest.seed == seed { return latest }
+
+  // An earlier round's seed is saved twice, and in text that's been edited the two may differ. The
+  // key has to win, or `record` could save these moves as another quartet's.
   if @earlier.get((show, seed)) is some(moves) { Moves { ..moves, seed } } else { Moves { seed } }
 }
 
