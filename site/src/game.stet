@@ -52,8 +52,8 @@ task follow_other_tabs {
 }
 
 fn take_in_saved_moves() {
-  if @round.is_sung { return }
   moves = @saved_moves
+  if @round.is_sung or moves == Moves.of(@seed, @round) { return }
   moves.play_on(edit @round)
   if @round.is_sung { @latest_breath = none }
 }
